@@ -16,3 +16,45 @@ test "a player is never renamed or removed" {
   expect not is_allowed(before, "ann", state => state.players.put("ann", Player { name: "Bo" }))
   expect not is_allowed(before, "ann", state => state.players.remove("ann"))
 }
+
+// Ann's report that she and Bo beat Cy and Di.
+fn doubles() -> Report {
+  Report {
+    lineup: Lineup { winners: ["ann", "bo"], losers: ["cy", "di"] },
+    games: [(11, 7)],
+    played_at: Moment.epoch(),
+    reported: Act { by: "ann", at: Moment.epoch() },
+  }
+}
+
+fn with_pending_match() -> State {
+  var state = State {}
+  state.matches.put("m", Match(doubles()))
+  state
+}
+
+test "a report comes from one of its players, and never changes" {
+  expect is_allowed(State {}, "ann", state => state.matches.put("m", Match(doubles())))
+  expect not is_allowed(State {}, "cy", state => state.matches.put("m", Match(doubles())))
+
+  hearsay = Report { ..doubles(), reported: Act { by: "ed", at: Moment.epoch() } }
+  expect not is_allowed(State {}, "ed", state => state.matches.put("m", Match { report: hearsay }))
+
+  altered = Match(Report { ..doubles(), games: [(11, 0)] })
+  expect not is_allowed(with_pending_match(), "ann", state => state.matches.put("m", altered))
+  expect not is_allowed(with_pending_match(), "ann", state => state.matches.remove("m"))
+}
+
+fn report_at(edit state: State, player: Str, second: Int) {
+  now = Moment.from_seconds(second)
+  var tx = saved_state.fake_tx(player, now)
+  _ = state.add_report(edit tx, doubles().lineup, doubles().games, now)
+}
+
+test "a player can report 200 matches in 24 hours" {
+  var state = State {}
+  for second in 0..200 { report_at(edit state, "ann", second) }
+  expect report_at(edit state, "ann", 86_399) fails error.Error { status: 429, .. }
+  report_at(edit state, "bo", 86_399)
+  report_at(edit state, "ann", 86_400)
+}

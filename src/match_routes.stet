@@ -1,0 +1,82 @@
+// Reporting matches, deciding whether they count, and reading them.
+import error
+import json { Json }
+import server/http { Anyone, Created, Request, Response, SignedIn }
+import server/verbs { Verbs }
+import ./elo { Lineup }
+import ./matches { Act, Games, Match }
+import ./paging { Page, PageSize }
+import ./state { database, State }
+
+pub fn add_routes(edit router: http.Router<Text>) {
+  router.read("GET /matches", list)
+  router.read("GET /matches/:id", show)
+  router.write("POST /matches", report)
+}
+
+data ActView is Json { by: Text, at: Moment }
+
+data MatchView is Json {
+  id: Text,
+  winners: List<Text>,
+  losers: List<Text>,
+  games: Games,
+  played_at: Moment,
+  reported: ActView,
+}
+
+fn act_view(state: State, act: Act) -> ActView { ActView { by: state.name_of(act.by), at: act.at } }
+
+fn view(state: State, id: Str) -> MatchView {
+  entry = error.found(state.matches.get(id))
+  matches.Report { lineup, games, played_at, reported } = entry.report
+  MatchView {
+    id,
+    winners: lineup.winners.map(player => state.name_of(player)),
+    losers: lineup.losers.map(player => state.name_of(player)),
+    games,
+    played_at,
+    reported: act_view(state, reported),
+  }
+}
+
+fn show(_: Anyone, request: Request, id: Str) -> MatchView {
+  database.read(request, state => view(state, id))
+}
+
+data MatchQuery is http.Query { player: Text?, from: Text = "", limit: PageSize = 50 }
+
+fn list(_: Anyone, request: Request, query: MatchQuery) -> Page<MatchView> {
+  database.read(request, state => {
+    page = if query.player is some(name) {
+      theirs = state.matches.all_with_key(it => it.player, error.found(state.player_id(name)))
+      theirs.reversed().page(query.from, query.limit, (id, _) => view(state, id))
+    } else {
+      state.matches.all().reversed().page(query.from, query.limit, (id, _) => view(state, id))
+    }
+
+    paging.reply(page)
+  })
+}
+
+data NewMatch is Json { winners: List<Text>, losers: List<Text>, games: Games, played_at: Moment }
+
+fn report(caller: SignedIn<Text>, request: Request, new: NewMatch) -> Response {
+  database.write(request, caller, (state, tx) => {
+    winners = player_ids(state, "winners", new.winners)
+    losers = player_ids(state, "losers", new.losers)
+    error.check(
+      elo.are_sides(winners, losers),
+      "A match is one against one or two against two, with nobody named twice.",
+      code: "bad_sides",
+    )
+    id = state.add_report(edit tx, Lineup { winners, losers }, new.games, new.played_at)
+    Created(view(state, id)).respond()
+  })
+}
+
+fn player_ids(state: State, field: Str, names: [Text]) -> List<Text> {
+  names.map(
+    name => error.check_field(field, state.player_id(name), "names someone who isn't a player")
+  )
+}

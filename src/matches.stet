@@ -1,0 +1,35 @@
+// A reported match, and who may do what with it.
+import error
+import ./elo { Lineup }
+
+pub type Score = Int where 0 <= it <= 999
+
+// Each game's points, with those of the match's winners first.
+pub type Games = List<(Score, Score)>
+  where it.size <= 99 and is_win(it),
+    "needs up to 99 games, none drawn, with the winners' points first"
+
+fn is_win(games: [(Score, Score)]) -> Bool {
+  won = games.count(((winners, losers)) => winners > losers)
+  lost = games.count(((winners, losers)) => winners < losers)
+  won > lost and won + lost == games.size
+}
+
+// Which player did something, and when.
+pub data Act { by: Text, at: Moment }
+
+pub data Report { lineup: Lineup, games: Games, played_at: Moment, reported: Act }
+
+pub data Match { report: Report }
+
+pub fn Match.new(take report: Report) -> Match {
+  if not report.lineup.has(report.reported.by) {
+    fail error.forbidden("You can only report a match that you played in.", code: "not_your_match")
+  }
+
+  if report.played_at > report.reported.at {
+    fail error.bad_request("A match can't be reported before it's played.", code: "in_the_future")
+  }
+
+  Match { report }
+}
