@@ -47,6 +47,10 @@ pub fn Lineup.is_doubles(self) -> Bool { @winners.size == 2 }
 pub fn Lineup.players(self) -> List<Text> { @winners + @losers }
 pub fn Lineup.has(self, player: Str) -> Bool { @winners.has(player) or @losers.has(player) }
 
+pub fn Lineup.opponents(self, player: Str) -> [Text] {
+  if @winners.has(player) { @losers } else if @losers.has(player) { @winners } else { [] }
+}
+
 // A match, with the ratings that its players brought to it, in the order of their sides.
 pub data Rated {
   lineup: Lineup,

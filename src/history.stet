@@ -26,6 +26,8 @@ pub type History {
 
 pub History is store.Tables
 
+pub fn History.new() -> History { History {} }
+
 // A later match that was rated again, because a player now brings a different rating to it.
 pub data Replay { slot: Slot, was: Rated, now: Rated }
 

@@ -112,11 +112,94 @@ test "when both sides report the same match at once, it's entered once" {
   })
 }
 
+// ## Confirming
+
+fn confirm(by: TestClient, id: Str) -> Reply { by.post("/matches/{id}/confirm", "") }
+fn reject(by: TestClient, id: Str) -> Reply { by.post("/matches/{id}/reject", "") }
+
+// Everyone's rating, in the order of their names.
+fn ratings() -> List<Int> {
+  reply = get("/players")
+  List.filled_by(reply.int_at("items.size"), i => reply.int_at("items.{i}.rating"))
+}
+
+test "a match counts once one of the reporter's opponents confirms it" {
+  with_server(() => {
+    [ann, bo, cy, di, ed] = ["ann", "bo", "cy", "di", "ed"].map(name => sign_up(name)) else never
+    id = report(ann, "ann bo", "cy di", february(1))
+    for other in [ann, bo, ed] { expect confirm(other, id).status() == 403 }
+    expect ratings() == [1500, 1500, 1500, 1500, 1500]
+    expect listed("/matches?player=di&status=pending", "id") == [id]
+
+    confirmed = confirm(di, id)
+    expect confirmed.int_at("points") == 16 and confirmed.text_at("answered.by") == "di"
+    expect confirm(cy, id).status() == 409 and reject(cy, id).status() == 409
+    expect ratings() == [1516, 1516, 1484, 1484, 1500]
+    expect listed("/matches?player=di&status=pending", "id").is_empty()
+    expect listed("/matches?status=confirmed", "id") == [id]
+  })
+}
+
+test "a rejected match never counts, and can be reported afresh" {
+  with_server(() => {
+    (ann, bo, cy) = (sign_up("ann"), sign_up("bo"), sign_up("cy"))
+    for player in [ann, bo] {
+      id = report(ann, "ann", "bo", february(1))
+      expect reject(cy, id).status() == 403
+      expect reject(player, id).text_at("status") == "rejected"
+      expect confirm(bo, id).contains("already_rejected")
+    }
+
+    expect ratings() == [1500, 1500, 1500]
+  })
+}
+
+test "when two opponents answer at once, only one answer counts" {
+  with_server(() => {
+    [ann, _, cy, di] = ["ann", "bo", "cy", "di"].map(name => sign_up(name)) else never
+    id = report(ann, "ann bo", "cy di", february(1))
+    statuses = simulate(only: [], () => tasks.map_index(3, i => match i {
+      0 => confirm(cy, id).status()
+      1 => confirm(di, id).status()
+      else => reject(di, id).status()
+    }))
+
+    expect statuses.sorted() == [200, 409, 409]
+    expect ratings()[0] == if statuses[2] == 200 { 1500 } else { 1516 }
+  })
+}
+
+fn confirm_with_key(by: TestClient, id: Str) -> Reply {
+  confirm(by.with_header("idempotency-key", id), id)
+}
+
+// This runs many times, with crashes, power losses, a failing disk and the requests in any order.
+test "whatever fails, each confirmed match counts once, in the order played" {
+  with_server(() => {
+    (ann, bo) = (sign_up("ann"), sign_up("bo"))
+    ids = [
+      report(ann, "ann", "bo", february(2)),
+      report(ann, "bo", "ann", february(3)),
+      report(ann, "ann", "bo", february(1)),
+    ]
+    replies = simulate(() => tasks.map_index(3, i => confirm_with_key(bo, ids[i])))
+    for i, reply in replies {
+      if reply.end is :status(200) { expect listed("/matches?status=confirmed", "id").has(ids[i]) }
+    }
+
+    for id in ids { expect confirm_with_key(bo, id).status() == 200 }
+    expect ratings() == [1512, 1488]  // 16, then 15, and then 19 back
+  })
+}
+
 // ## Every route
 
 fn set_up_customer(name: Str) -> Customer {
   rival_name = "{name}-rival"
   (player, rival) = (sign_up(name), sign_up(rival_name))
+  _ = confirm(rival, report(player, name, rival_name, february(4)))
+  _ = confirm(player, report(rival, rival_name, name, february(3)))
+  _ = reject(rival, report(player, name, rival_name, february(2)))
   _ = report(player, name, rival_name, february(1))
   Customer { people: [player, rival] }
 }

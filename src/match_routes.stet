@@ -4,7 +4,7 @@ import json { Json }
 import server/http { Anyone, Created, Request, Response, SignedIn }
 import server/verbs { Verbs }
 import ./elo { Lineup }
-import ./matches { Act, Games, Match }
+import ./matches { Act, Games, Match, Status, Verdict }
 import ./paging { Page, PageSize }
 import ./state { database, State }
 
@@ -12,17 +12,22 @@ pub fn add_routes(edit router: http.Router<Text>) {
   router.read("GET /matches", list)
   router.read("GET /matches/:id", show)
   router.write("POST /matches", report)
+  router.write("POST /matches/:id/confirm", confirm)
+  router.write("POST /matches/:id/reject", reject)
 }
 
 data ActView is Json { by: Text, at: Moment }
 
 data MatchView is Json {
   id: Text,
+  status: Status,
   winners: List<Text>,
   losers: List<Text>,
   games: Games,
   played_at: Moment,
   reported: ActView,
+  answered: ActView?,
+  points: Int?,  // only while it counts
 }
 
 fn act_view(state: State, act: Act) -> ActView { ActView { by: state.name_of(act.by), at: act.at } }
@@ -32,11 +37,14 @@ fn view(state: State, id: Str) -> MatchView {
   matches.Report { lineup, games, played_at, reported } = entry.report
   MatchView {
     id,
+    status: entry.status(),
     winners: lineup.winners.map(player => state.name_of(player)),
     losers: lineup.losers.map(player => state.name_of(player)),
     games,
     played_at,
     reported: act_view(state, reported),
+    answered: entry.answer.map(answer => act_view(state, answer.act)),
+    points: state.history.rows.get((played_at, id))?.points,
   }
 }
 
@@ -44,13 +52,24 @@ fn show(_: Anyone, request: Request, id: Str) -> MatchView {
   database.read(request, state => view(state, id))
 }
 
-data MatchQuery is http.Query { player: Text?, from: Text = "", limit: PageSize = 50 }
+data MatchQuery is http.Query {
+  player: Text?,
+  status: Status?,
+  from: Text = "",
+  limit: PageSize = 50,
+}
 
 fn list(_: Anyone, request: Request, query: MatchQuery) -> Page<MatchView> {
   database.read(request, state => {
     page = if query.player is some(name) {
       theirs = state.matches.all_with_key(it => it.player, error.found(state.player_id(name)))
-      theirs.reversed().page(query.from, query.limit, (id, _) => view(state, id))
+      theirs.reversed().page(query.from, query.limit, (id, entry) => {
+        if query.status is some(status) and entry.status() != status { return none }
+        view(state, id)
+      })
+    } else if query.status is some(status) {
+      with_status = state.matches.all_with_key(it => it.status, status.name)
+      with_status.reversed().page(query.from, query.limit, (id, _) => view(state, id))
     } else {
       state.matches.all().reversed().page(query.from, query.limit, (id, _) => view(state, id))
     }
@@ -79,4 +98,19 @@ fn player_ids(state: State, field: Str, names: [Text]) -> List<Text> {
   names.map(
     name => error.check_field(field, state.player_id(name), "names someone who isn't a player")
   )
+}
+
+fn confirm(caller: SignedIn<Text>, request: Request, id: Str) -> Response {
+  give_verdict(caller, request, id, :confirmed)
+}
+
+fn reject(caller: SignedIn<Text>, request: Request, id: Str) -> Response {
+  give_verdict(caller, request, id, :rejected)
+}
+
+fn give_verdict(caller: SignedIn<Text>, request: Request, id: Str, verdict: Verdict) -> Response {
+  database.write(request, caller, (state, tx) => {
+    state.add_answer(tx, id, verdict)
+    http.json_of(200, view(state, id))
+  })
 }

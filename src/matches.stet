@@ -20,7 +20,20 @@ pub data Act { by: Text, at: Moment }
 
 pub data Report { lineup: Lineup, games: Games, played_at: Moment, reported: Act }
 
-pub data Match { report: Report }
+pub type Verdict = confirmed | rejected
+pub data Answer { verdict: Verdict, act: Act }
+
+pub data Match { report: Report, answer: Answer? = none }
+
+pub type Status = pending | confirmed | rejected
+
+pub fn Match.status(self) -> Status {
+  match @answer?.verdict {
+    none => :pending
+    some(:confirmed) => :confirmed
+    some(:rejected) => :rejected
+  }
+}
 
 pub fn Match.new(take report: Report) -> Match {
   if not report.lineup.has(report.reported.by) {
@@ -32,4 +45,23 @@ pub fn Match.new(take report: Report) -> Match {
   }
 
   Match { report }
+}
+
+// Any of a match's players may reject it, which is also how its reporter takes back a mistake.
+pub fn Match.add_answer(edit self, take answer: Answer) {
+  (lineup, player) = (@report.lineup, answer.act.by)
+  if not lineup.has(player) {
+    fail error.forbidden("You didn't play in this match.", code: "not_your_match")
+  }
+
+  if answer.verdict is :confirmed and not lineup.opponents(@report.reported.by).has(player) {
+    fail error.forbidden("The other side has to confirm this match.", code: "not_an_opponent")
+  }
+
+  if @status() is not :pending { fail already(@status()) }
+  @answer = answer
+}
+
+fn already(status: Status) -> error.Error {
+  error.conflict("This match is already {status}.", code: "already_{status}")
 }

@@ -4,7 +4,8 @@ import unicode
 import server/saved_state { Tx }
 import server/store
 import ./elo { Lineup }
-import ./matches { Act, Games, Match, Report }
+import ./history { History, Slot }
+import ./matches { Act, Answer, Games, Match, Report, Verdict }
 
 pub data Player { name: Text }
 pub data PlayerIndexes { name: store.Index<Text> }
@@ -17,6 +18,7 @@ pub PlayerIndexes is store.Indexes<Text, Player> {
 
 pub data MatchIndexes {
   player: store.Index<Text>,
+  status: store.Index<Text>,
   reporter: store.Index<(Text, Moment)>,
   meeting: store.Index<(Moment, Text)>,  // when it was played, and everyone who played
 }
@@ -26,7 +28,10 @@ pub MatchIndexes is store.Indexes<Text, Match> {
     Report { lineup, played_at, reported, .. } = entry.report
     for player in lineup.players() { @player.add(player) }
     @reporter.add((reported.by, reported.at))
-    @meeting.add_unique((played_at, lineup.players().sorted().join(" ")))
+    @status.add(entry.status().name)
+    if entry.status() is :pending | :confirmed {
+      @meeting.add_unique((played_at, lineup.players().sorted().join(" ")))
+    }
   }
 }
 
@@ -34,6 +39,7 @@ pub type State {
   // A player's id is their account's.
   pub readonly players: store.Table<Text, Player, store.InMemory, PlayerIndexes> = store.Table(),
   pub readonly matches: store.Table<Text, Match, store.InMemory, MatchIndexes> = store.Table(),
+  pub readonly history: History = History(),
 }
 
 pub State is store.Tables
@@ -87,6 +93,15 @@ pub fn State.add_report(
   id
 }
 
+pub fn State.add_answer(edit self, tx: Tx, id: Str, verdict: Verdict) {
+  var entry = error.found(@matches.get(id))
+  entry.add_answer(Answer { verdict, act: act_of(tx) })
+  @matches.put(id, entry)
+  if verdict is :confirmed {
+    _ = @history.insert((entry.report.played_at, id), entry.report.lineup)
+  }
+}
+
 fn act_of(tx: Tx) -> Act { Act { by: tx.user_id, at: tx.now } }
 
 pub State is saved_state.Stored {
@@ -94,7 +109,7 @@ pub State is saved_state.Stored {
 
   fn rules(before: State, after: State, edit tx: Tx) {
     // A new table won't compile until it's listed here.
-    State { players, matches: _ } = after
+    State { players, matches: _, history: _ } = after
 
     players_stay = players.all_old_rows(before.players, _ => false)
     kept_players = tx.keeps_rule("a player is never renamed or removed", players_stay)
@@ -109,5 +124,45 @@ pub State is saved_state.Stored {
     kept_reports =
       tx.keeps_rule("a report comes from one of its players, and never changes", reports_stay)
     proved require kept_reports
+
+    answers_are_fair = after.matches.all_changes(before.matches, (_, was, now) => {
+      was?.answer == now?.answer
+        or (was?.status() == :pending
+          and now is some(entry)
+          and is_answered_fairly(entry, tx.user_id))
+    })
+
+    kept_answers =
+      tx.keeps_rule("a match is answered once, and only an opponent confirms it", answers_are_fair)
+    proved require kept_answers
+
+    history_follows = after.matches.all_changes(before.matches, (id, _, now) => {
+      now is some(entry) and after.agrees_at((entry.report.played_at, id))
+    })
+      and after.history.rows.all_changes(before.history.rows, (slot, was, now) => {
+        was?.lineup == now?.lineup or after.agrees_at(slot)
+      })
+
+    tx.guard_rule("the history has the confirmed matches, and no others", history_follows)
+  }
+}
+
+fn is_answered_fairly(entry: Match, user_id: Str) -> Bool {
+  Report { lineup, reported, .. } = entry.report
+  answer = entry.answer else return false
+  is_opponent = lineup.winners.has(user_id) != lineup.winners.has(reported.by)
+  answer.act.by == user_id and lineup.has(user_id) and (answer.verdict is :rejected or is_opponent)
+}
+
+// Whether the history has just what the matches call for in this slot.
+fn State.agrees_at(self, slot: Slot) -> Bool {
+  (played_at, id) = slot
+  rated = @history.rows.get(slot)
+  if @matches.get(id) is some(entry)
+      and entry.status() is :confirmed
+      and entry.report.played_at == played_at {
+    rated?.lineup == entry.report.lineup
+  } else {
+    rated is none
   }
 }

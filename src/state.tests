@@ -58,3 +58,40 @@ test "a player can report 200 matches in 24 hours" {
   report_at(edit state, "bo", 86_399)
   report_at(edit state, "ann", 86_400)
 }
+
+// Answers the match with none of the checks that a route makes.
+fn force_answer(edit state: State, by: Str, verdict: Verdict) {
+  answer = Answer { verdict, act: Act { by, at: Moment.epoch() } }
+  _ = state.matches.update("m", entry => { entry.answer = answer })
+}
+
+const slot_of_match: Slot = (Moment.epoch(), "m")
+
+fn force_confirm(edit state: State, by: Str) {
+  force_answer(edit state, by, :confirmed)
+  _ = state.history.insert(slot_of_match, doubles().lineup)
+}
+
+test "a match is answered once, and only an opponent confirms it" {
+  var before = with_pending_match()
+  for player in ["ann", "bo", "cy", "di", "ed"] {
+    may_confirm = is_allowed(before, player, state => force_confirm(edit state, player))
+    may_reject = is_allowed(before, player, state => force_answer(edit state, player, :rejected))
+    expect may_confirm == ["cy", "di"].has(player) and may_reject == (player != "ed")
+  }
+
+  expect not is_allowed(before, "ann", state => force_confirm(edit state, "cy"))
+  force_answer(edit before, "di", :rejected)
+  expect not is_allowed(before, "cy", state => force_confirm(edit state, "cy"))
+}
+
+test "the history has the confirmed matches, and no others" {
+  var before = with_pending_match()
+  expect not is_allowed(before, "cy", state => force_answer(edit state, "cy", :confirmed))
+  expect not is_allowed(before, "cy", state => {
+    _ = state.history.insert(slot_of_match, doubles().lineup)
+  })
+
+  force_confirm(edit before, "cy")
+  expect not is_allowed(before, "cy", state => { _ = state.history.remove(slot_of_match) })
+}
