@@ -7,7 +7,9 @@ import server/scenarios { Reply, TestClient, anonymous, as_user, kill, start }
 
 with scenarios
 
-fn with_server(scenario: fn()) { scenarios.run(main, scenario) }
+fn with_server(scenario: fn()) {
+  scenarios.run(main, settings: ["REFEREE_NAME=ref", "REFEREE_PASSWORD=a long password"], scenario)
+}
 
 fn credentials(name: Str) -> Text {
   json.object().put("name", name).put("password", "a long password").finish()
@@ -192,6 +194,55 @@ test "whatever fails, each confirmed match counts once, in the order played" {
   })
 }
 
+// ## Voiding
+
+fn void(by: TestClient, id: Str) -> Reply {
+  by.post("/matches/{id}/void", `{"reason":"a friendly"}`)
+}
+
+test "a referee voids a match, and later ones are rated as if it was never played" {
+  with_server(() => {
+    (ann, bo, referee) = (sign_up("ann"), sign_up("bo"), log_in("ref"))
+    (first, second) = (report(ann, "ann", "bo", february(1)), report(ann, "bo", "ann", february(2)))
+    expect confirm(bo, first).int_at("points") == 16 and confirm(bo, second).int_at("points") == 17
+    expect void(bo, first).status() == 403 and void(anonymous(), first).status() == 401
+    expect referee.post("/matches/{first}/void", `{"reason":" "}`).status() == 400
+
+    voided = void(referee, first)
+    expect voided.text_at("status") == "voided" and not voided.contains("points")
+    expect voided.text_at("voided.by") == "ref" and voided.text_at("voided.reason") == "a friendly"
+    expect void(referee, first).status() == 409
+
+    kill()
+    start([])
+    expect ratings() == [1484, 1516] and get("/matches/{second}").int_at("points") == 16
+  })
+}
+
+test "a match that's confirmed and voided at once doesn't count" {
+  with_server(() => {
+    (ann, bo, referee) = (sign_up("ann"), sign_up("bo"), log_in("ref"))
+    id = report(ann, "ann", "bo", february(1))
+    replies = simulate(only: [], () => tasks.map_index(2, i => if i == 0 {
+      void(referee, id)
+    } else {
+      confirm(bo, id)
+    }))
+
+    expect replies[0].status() == 200 and confirm(bo, id).contains("already_voided")
+    expect ratings() == [1500, 1500]
+  })
+}
+
+test "a referee can't play, report or confirm" {
+  with_server(() => {
+    (ann, _, referee) = (sign_up("ann"), sign_up("bo"), log_in("ref"))
+    expect referee.post("/matches", result("ref", "ann", february(1))).status() == 400
+    expect referee.post("/matches", result("bo", "ann", february(1))).status() == 403
+    expect confirm(referee, report(ann, "ann", "bo", february(1))).status() == 403
+  })
+}
+
 // ## Every route
 
 fn set_up_customer(name: Str) -> Customer {
@@ -201,7 +252,10 @@ fn set_up_customer(name: Str) -> Customer {
   _ = confirm(player, report(rival, rival_name, name, february(3)))
   _ = reject(rival, report(player, name, rival_name, february(2)))
   _ = report(player, name, rival_name, february(1))
-  Customer { people: [player, rival] }
+  (referee, mistake) = (log_in("ref"), report(player, name, rival_name, february(2)))
+  _ = confirm(rival, mistake)
+  _ = void(referee, mistake)
+  Customer { people: [player, rival], staff: [referee] }
 }
 
 // This sends thousands of generated requests, and fails if one breaks a rule in state.stet, causes

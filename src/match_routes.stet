@@ -1,10 +1,10 @@
 // Reporting matches, deciding whether they count, and reading them.
 import error
 import json { Json }
-import server/http { Anyone, Created, Request, Response, SignedIn }
+import server/http { Anyone, Created, Request, Response, SignedIn, Staff }
 import server/verbs { Verbs }
 import ./elo { Lineup }
-import ./matches { Act, Games, Match, Status, Verdict }
+import ./matches { Act, Games, Match, Reason, Status, Verdict }
 import ./paging { Page, PageSize }
 import ./state { database, State }
 
@@ -14,9 +14,11 @@ pub fn add_routes(edit router: http.Router<Text>) {
   router.write("POST /matches", report)
   router.write("POST /matches/:id/confirm", confirm)
   router.write("POST /matches/:id/reject", reject)
+  router.write("POST /matches/:id/void", void)
 }
 
 data ActView is Json { by: Text, at: Moment }
+data VoidingView is Json { by: Text, at: Moment, reason: Text }
 
 data MatchView is Json {
   id: Text,
@@ -27,6 +29,7 @@ data MatchView is Json {
   played_at: Moment,
   reported: ActView,
   answered: ActView?,
+  voided: VoidingView?,
   points: Int?,  // only while it counts
 }
 
@@ -44,6 +47,9 @@ fn view(state: State, id: Str) -> MatchView {
     played_at,
     reported: act_view(state, reported),
     answered: entry.answer.map(answer => act_view(state, answer.act)),
+    voided: entry.voiding.map(voiding => {
+      VoidingView { by: voiding.referee_name, at: voiding.at, reason: voiding.reason }
+    }),
     points: state.history.rows.get((played_at, id))?.points,
   }
 }
@@ -111,6 +117,15 @@ fn reject(caller: SignedIn<Text>, request: Request, id: Str) -> Response {
 fn give_verdict(caller: SignedIn<Text>, request: Request, id: Str, verdict: Verdict) -> Response {
   database.write(request, caller, (state, tx) => {
     state.add_answer(tx, id, verdict)
+    http.json_of(200, view(state, id))
+  })
+}
+
+data NewVoiding is Json { reason: Reason }
+
+fn void(referee: Staff<Text>, request: Request, id: Str, new: NewVoiding) -> Response {
+  database.write(request, referee, (state, tx) => {
+    state.void(tx, id, new.reason)
     http.json_of(200, view(state, id))
   })
 }

@@ -23,11 +23,17 @@ pub data Report { lineup: Lineup, games: Games, played_at: Moment, reported: Act
 pub type Verdict = confirmed | rejected
 pub data Answer { verdict: Verdict, act: Act }
 
-pub data Match { report: Report, answer: Answer? = none }
+pub type Reason = Text
+  where not it.is_blank() and it.char_count() <= 500, "needs 1 to 500 characters"
 
-pub type Status = pending | confirmed | rejected
+pub data Voiding { referee_name: Text, at: Moment, reason: Reason }
+
+pub data Match { report: Report, answer: Answer? = none, voiding: Voiding? = none }
+
+pub type Status = pending | confirmed | rejected | voided
 
 pub fn Match.status(self) -> Status {
+  if @voiding is not none { return :voided }
   match @answer?.verdict {
     none => :pending
     some(:confirmed) => :confirmed
@@ -60,6 +66,11 @@ pub fn Match.add_answer(edit self, take answer: Answer) {
 
   if @status() is not :pending { fail already(@status()) }
   @answer = answer
+}
+
+pub fn Match.void(edit self, take voiding: Voiding) {
+  if @status() is :rejected | :voided { fail already(@status()) }
+  @voiding = voiding
 }
 
 fn already(status: Status) -> error.Error {

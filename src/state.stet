@@ -5,7 +5,7 @@ import server/saved_state { Tx }
 import server/store
 import ./elo { Lineup }
 import ./history { History, Slot }
-import ./matches { Act, Answer, Games, Match, Report, Verdict }
+import ./matches { Act, Answer, Games, Match, Reason, Report, Verdict, Voiding }
 
 pub data Player { name: Text }
 pub data PlayerIndexes { name: store.Index<Text> }
@@ -102,6 +102,19 @@ pub fn State.add_answer(edit self, tx: Tx, id: Str, verdict: Verdict) {
   }
 }
 
+pub const referee_role = 1
+
+pub fn State.void(edit self, tx: Tx, id: Str, reason: Reason) {
+  require tx.role >= referee_role
+
+  referee = tx.members.get(tx.user_id) else panic("a referee has an account")
+  var entry = error.found(@matches.get(id))
+  has_counted = entry.status() is :confirmed
+  entry.void(Voiding { referee_name: referee.name, at: tx.now, reason })
+  @matches.put(id, entry)
+  if has_counted { _ = @history.remove((entry.report.played_at, id)) }
+}
+
 fn act_of(tx: Tx) -> Act { Act { by: tx.user_id, at: tx.now } }
 
 pub State is saved_state.Stored {
@@ -135,6 +148,13 @@ pub State is saved_state.Stored {
     kept_answers =
       tx.keeps_rule("a match is answered once, and only an opponent confirms it", answers_are_fair)
     proved require kept_answers
+
+    voids_are_final = after.matches.all_changes(before.matches, (_, was, now) => {
+      was?.voiding == now?.voiding or (was?.voiding is none and tx.role >= referee_role)
+    })
+
+    kept_voids = tx.keeps_rule("only a referee voids a match, and it stays void", voids_are_final)
+    proved require kept_voids
 
     history_follows = after.matches.all_changes(before.matches, (id, _, now) => {
       now is some(entry) and after.agrees_at((entry.report.played_at, id))

@@ -2,8 +2,8 @@
 // would notice if a rule were weakened or removed.
 
 // Returns whether the rules let `user_id` make this edit to `before`.
-fn is_allowed(before: State, user_id: Str, make_edit: fn(edit State)) -> Bool {
-  var after = copy before, tx = saved_state.fake_tx(user_id, Moment.epoch())
+fn is_allowed(before: State, user_id: Str, make_edit: fn(edit State), role: Int = 0) -> Bool {
+  var after = copy before, tx = saved_state.fake_tx(user_id, Moment.epoch(), role)
   make_edit(edit after)
   saved_state.run_rules(before, after, edit tx)
   tx.broken_rule is none
@@ -94,4 +94,19 @@ test "the history has the confirmed matches, and no others" {
 
   force_confirm(edit before, "cy")
   expect not is_allowed(before, "cy", state => { _ = state.history.remove(slot_of_match) })
+}
+
+fn set_voiding(edit state: State, voiding: Voiding?) {
+  _ = state.matches.update("m", entry => { entry.voiding = voiding })
+}
+
+test "only a referee voids a match, and it stays void" {
+  var before = with_pending_match()
+  voiding = Voiding { referee_name: "ref", at: Moment.epoch(), reason: "never played" }
+  expect is_allowed(before, "ref", state => set_voiding(edit state, voiding), referee_role)
+  expect not is_allowed(before, "cy", state => set_voiding(edit state, voiding))
+
+  set_voiding(edit before, voiding)
+  expect not is_allowed(before, "ref", state => set_voiding(edit state, none), referee_role)
+  expect not is_allowed(before, "cy", state => force_confirm(edit state, "cy"))
 }
