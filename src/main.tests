@@ -31,6 +31,11 @@ fn listed(path: Str, field: Str) -> List<Text> {
   List.filled_by(reply.int_at("items.size"), i => reply.text_at("items.{i}.{field}"))
 }
 
+fn numbers(path: Str, field: Str) -> List<Int> {
+  reply = get(path)
+  List.filled_by(reply.int_at("items.size"), i => reply.int_at("items.{i}.{field}"))
+}
+
 // ## Players
 
 test "players are listed by name, a page at a time, and survive a crash" {
@@ -120,10 +125,7 @@ fn confirm(by: TestClient, id: Str) -> Reply { by.post("/matches/{id}/confirm", 
 fn reject(by: TestClient, id: Str) -> Reply { by.post("/matches/{id}/reject", "") }
 
 // Everyone's rating, in the order of their names.
-fn ratings() -> List<Int> {
-  reply = get("/players")
-  List.filled_by(reply.int_at("items.size"), i => reply.int_at("items.{i}.rating"))
-}
+fn ratings() -> List<Int> { numbers("/players", "rating") }
 
 test "a match counts once one of the reporter's opponents confirms it" {
   with_server(() => {
@@ -240,6 +242,35 @@ test "a referee can't play, report or confirm" {
     expect referee.post("/matches", result("ref", "ann", february(1))).status() == 400
     expect referee.post("/matches", result("bo", "ann", february(1))).status() == 403
     expect confirm(referee, report(ann, "ann", "bo", february(1))).status() == 403
+  })
+}
+
+// ## Histories
+
+type Club = Map<Text, TestClient>
+
+fn club_of(names: Str) -> Club { Map.of(names.words().list(), name => (name, sign_up(name))) }
+
+// A winner reports the match, and a loser confirms it.
+fn play(club: Club, winners: Str, losers: Str, played_at: Str) -> Text {
+  id = report(club[winners.cut(' ').0], winners, losers, played_at)
+  expect confirm(club[losers.cut(' ').0], id).status() == 200
+  id
+}
+
+test "a player's history is in the order played, and ties go by the order reported" {
+  with_server(() => {
+    club = club_of("ann bo cy")
+    second = report(club["ann"], "bo", "ann", february(2))
+    third = play(club, "ann", "cy", february(2))
+    _ = confirm(club["bo"], second)
+    first = play(club, "ann", "bo", "1969-07-20T20:17:00Z")
+
+    expect listed("/players/ANN/history", "match_id") == [third, second, first]
+    expect numbers("/players/ann/history", "before") == [1499, 1516, 1500]
+    expect numbers("/players/ann/history", "after") == [1515, 1499, 1516]
+    expect get("/players/ann").int_at("rating") == 1515
+    expect get("/players/zed/history").status() == 404
   })
 }
 

@@ -41,8 +41,8 @@ fn view(state: State, id: Str) -> MatchView {
   MatchView {
     id,
     status: entry.status(),
-    winners: lineup.winners.map(player => state.name_of(player)),
-    losers: lineup.losers.map(player => state.name_of(player)),
+    winners: state.names_of(lineup.winners),
+    losers: state.names_of(lineup.losers),
     games,
     played_at,
     reported: act_view(state, reported),

@@ -61,6 +61,8 @@ pub fn State.name_of(self, player_id: Str) -> Text {
   @players.get(player_id)?.name else panic("players are never removed")
 }
 
+pub fn State.names_of(self, side: [Text]) -> List<Text> { side.map(id => @name_of(id)) }
+
 const max_daily_reports = 200
 
 // Returns the new match's id.
