@@ -11,12 +11,14 @@ import server/saved_state
 import ./accounts
 import ./match_routes
 import ./player_routes
+import ./ranking_routes
 import ./state { database }
 
 fn add_routes(edit router: http.Router<Text>) {
   accounts.add_routes(edit router)
   match_routes.add_routes(edit router)
   player_routes.add_routes(edit router)
+  ranking_routes.add_routes(edit router)
   router.health("/healthz", () => true)
 }
 

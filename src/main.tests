@@ -3,7 +3,7 @@ import json
 import tasks
 import server/access_test { Customer }
 import server/request_search
-import server/scenarios { Reply, TestClient, anonymous, as_user, kill, start }
+import server/scenarios { Reply, TestClient, anonymous, as_user, day, kill, start, wait }
 
 with scenarios
 
@@ -271,6 +271,30 @@ test "a player's history is in the order played, and ties go by the order report
     expect numbers("/players/ann/history", "after") == [1515, 1499, 1516]
     expect get("/players/ann").int_at("rating") == 1515
     expect get("/players/zed/history").status() == 404
+  })
+}
+
+// ## Rankings
+
+test "a past ranking follows late results and voids, and idle players drop out" {
+  with_server(() => {
+    club = club_of("ed di cy bo ann")
+    _ = play(club, "ann bo", "cy di", february(5))
+    expect listed("/ranking", "name").is_empty()
+
+    late = play(club, "ann bo", "di ed", february(1))
+    _ = play(club, "cy", "ed", february(9))
+    expect listed("/ranking", "name") == ["ann", "bo", "cy", "ed"]
+    expect numbers("/ranking", "rank") == [1, 1, 3, 4]
+    expect numbers("/ranking", "rating") == [1531, 1531, 1501, 1468]
+
+    past = "/ranking?at={february(5)}"
+    wait(day * 45)
+    expect listed("/ranking", "name").is_empty() and listed(past, "name") == ["ann", "bo"]
+    _ = void(log_in("ref"), late)
+    expect listed(past, "name").is_empty()
+    expect get("/ranking?at=yesterday").status() == 400
+    expect listed("/ranking?at=9999-12-31T23:59:59Z", "name").is_empty()
   })
 }
 
