@@ -12,6 +12,7 @@ import ./accounts
 import ./match_routes
 import ./player_routes
 import ./ranking_routes
+import ./revision_routes
 import ./state { database }
 
 fn add_routes(edit router: http.Router<Text>) {
@@ -19,6 +20,7 @@ fn add_routes(edit router: http.Router<Text>) {
   match_routes.add_routes(edit router)
   player_routes.add_routes(edit router)
   ranking_routes.add_routes(edit router)
+  revision_routes.add_routes(edit router)
   router.health("/healthz", () => true)
 }
 

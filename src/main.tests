@@ -298,6 +298,42 @@ test "a past ranking follows late results and voids, and idle players drop out" 
   })
 }
 
+// ## Revisions
+
+test "a late result is traced to a player two matches away, and so is its void" {
+  with_server(() => {
+    club = club_of("ann bo cy di ed")
+    _ = play(club, "di", "ed", february(2))
+    chain = [play(club, "bo", "cy", february(3)), play(club, "cy", "di", february(4))]
+    on_time = ratings()
+
+    // Cy loses a point more to Bo, and so takes a point more from Di.
+    late = play(club, "ann", "bo", february(1))
+    revisions = get("/matches/{late}/revisions")
+    expect revisions.int_at("items.0.replayed") == 2
+      and revisions.int_at("items.0.changed.size") == 3
+    expect revisions.json_at("items.0.changed.0") == `{"name":"ann","before":1500,"after":1516}`
+    expect revisions.json_at("items.0.changed.1") == `{"name":"bo","before":1516,"after":1501}`
+    expect revisions.json_at("items.0.changed.2") == `{"name":"di","before":1499,"after":1498}`
+
+    _ = void(log_in("ref"), late)
+    kill()
+    start([])
+    expect ratings() == on_time
+    expect listed("/matches/{late}/revisions", "cause") == ["voided", "confirmed"]
+    expect not get("/players/ed/revisions").contains(late)
+
+    path = "/players/di/revisions?limit=2"
+    expect listed(path, "match_id") == [late, late] and numbers(path, "after") == [1499, 1498]
+    expect numbers(path, "chain.size") == [2, 2]
+    expect listed(path, "chain.0.match_id") == [chain[0], chain[0]]
+    expect listed(path, "chain.0.carried_by") == ["bo", "bo"]
+    expect listed(path, "chain.1.match_id") == [chain[1], chain[1]]
+    expect listed(path, "chain.1.carried_by") == ["cy", "cy"]
+    expect numbers(path, "chain.1.points_after") == [17, 18]
+  })
+}
+
 // ## Every route
 
 fn set_up_customer(name: Str) -> Customer {

@@ -116,7 +116,7 @@ fn reject(caller: SignedIn<Text>, request: Request, id: Str) -> Response {
 
 fn give_verdict(caller: SignedIn<Text>, request: Request, id: Str, verdict: Verdict) -> Response {
   database.write(request, caller, (state, tx) => {
-    state.add_answer(tx, id, verdict)
+    state.add_answer(edit tx, id, verdict)
     http.json_of(200, view(state, id))
   })
 }
@@ -125,7 +125,7 @@ data NewVoiding is Json { reason: Reason }
 
 fn void(referee: Staff<Text>, request: Request, id: Str, new: NewVoiding) -> Response {
   database.write(request, referee, (state, tx) => {
-    state.void(tx, id, new.reason)
+    state.void(edit tx, id, new.reason)
     http.json_of(200, view(state, id))
   })
 }

@@ -6,6 +6,7 @@ import server/store
 import ./elo { Lineup }
 import ./history { History, Slot }
 import ./matches { Act, Answer, Games, Match, Reason, Report, Verdict, Voiding }
+import ./tracing { Trace }
 
 pub data Player { name: Text }
 pub data PlayerIndexes { name: store.Index<Text> }
@@ -35,11 +36,26 @@ pub MatchIndexes is store.Indexes<Text, Match> {
   }
 }
 
+pub type Cause = confirmed | voided
+
+// What it did to the ratings when a match began or ceased to count.
+pub data Revision { match_id: Text, cause: Cause, at: Moment, traced: Trace }
+pub data RevisionIndexes { match_id: store.Index<Text>, player: store.Index<Text> }
+
+pub RevisionIndexes is store.Indexes<Text, Revision> {
+  fn add_keys(edit self, _id: Text, revision: Revision) {
+    @match_id.add(revision.match_id)
+    for effect in revision.traced.effects { @player.add(effect.player) }
+  }
+}
+
 pub type State {
   // A player's id is their account's.
   pub readonly players: store.Table<Text, Player, store.InMemory, PlayerIndexes> = store.Table(),
   pub readonly matches: store.Table<Text, Match, store.InMemory, MatchIndexes> = store.Table(),
   pub readonly history: History = History(),
+  pub readonly revisions: store.Table<Text, Revision, store.InMemory, RevisionIndexes> =
+    store.Table(),
 }
 
 pub State is store.Tables
@@ -95,18 +111,16 @@ pub fn State.add_report(
   id
 }
 
-pub fn State.add_answer(edit self, tx: Tx, id: Str, verdict: Verdict) {
+pub fn State.add_answer(edit self, edit tx: Tx, id: Str, verdict: Verdict) {
   var entry = error.found(@matches.get(id))
   entry.add_answer(Answer { verdict, act: act_of(tx) })
   @matches.put(id, entry)
-  if verdict is :confirmed {
-    _ = @history.insert((entry.report.played_at, id), entry.report.lineup)
-  }
+  if verdict is :confirmed { @revise(edit tx, id, entry.report, :confirmed) }
 }
 
 pub const referee_role = 1
 
-pub fn State.void(edit self, tx: Tx, id: Str, reason: Reason) {
+pub fn State.void(edit self, edit tx: Tx, id: Str, reason: Reason) {
   require tx.role >= referee_role
 
   referee = tx.members.get(tx.user_id) else panic("a referee has an account")
@@ -114,7 +128,18 @@ pub fn State.void(edit self, tx: Tx, id: Str, reason: Reason) {
   has_counted = entry.status() is :confirmed
   entry.void(Voiding { referee_name: referee.name, at: tx.now, reason })
   @matches.put(id, entry)
-  if has_counted { _ = @history.remove((entry.report.played_at, id)) }
+  if has_counted { @revise(edit tx, id, entry.report, :voided) }
+}
+
+fn State.revise(edit self, edit tx: Tx, match_id: Str, report: Report, cause: Cause) {
+  slot: Slot = (report.played_at, match_id)
+  ripple = match cause {
+    :confirmed => @history.insert(slot, report.lineup)
+    :voided => @history.remove(slot)
+  }
+
+  traced = Trace(report.lineup, ripple, @history)
+  @revisions.insert(tx.new_id(), Revision { match_id, cause, at: tx.now, traced })
 }
 
 fn act_of(tx: Tx) -> Act { Act { by: tx.user_id, at: tx.now } }
@@ -124,7 +149,7 @@ pub State is saved_state.Stored {
 
   fn rules(before: State, after: State, edit tx: Tx) {
     // A new table won't compile until it's listed here.
-    State { players, matches: _, history: _ } = after
+    State { players, matches: _, history: _, revisions } = after
 
     players_stay = players.all_old_rows(before.players, _ => false)
     kept_players = tx.keeps_rule("a player is never renamed or removed", players_stay)
@@ -157,6 +182,10 @@ pub State is saved_state.Stored {
 
     kept_voids = tx.keeps_rule("only a referee voids a match, and it stays void", voids_are_final)
     proved require kept_voids
+
+    revisions_stay = revisions.all_old_rows(before.revisions, _ => false)
+    kept_revisions = tx.keeps_rule("a revision is never changed or removed", revisions_stay)
+    proved require kept_revisions
 
     history_follows = after.matches.all_changes(before.matches, (id, _, now) => {
       now is some(entry) and after.agrees_at((entry.report.played_at, id))

@@ -110,3 +110,13 @@ test "only a referee voids a match, and it stays void" {
   expect not is_allowed(before, "ref", state => set_voiding(edit state, none), referee_role)
   expect not is_allowed(before, "cy", state => force_confirm(edit state, "cy"))
 }
+
+test "a revision is never changed or removed" {
+  var before = with_pending_match(), tx = saved_state.fake_tx("cy", Moment.epoch())
+  before.add_answer(edit tx, "m", :confirmed)
+  id = before.revisions.all().keys()[0]
+  expect not is_allowed(before, "cy", state => state.revisions.remove(id))
+  expect not is_allowed(before, "cy", state => {
+    _ = state.revisions.update(id, revision => { revision.cause = :voided })
+  })
+}
