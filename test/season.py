@@ -1,0 +1,157 @@
+#!/usr/bin/env python3
+"""Plays a busy season through the built server from several clients at once, edits its oldest
+matches, and compares every rating and the ranking with a full replay. It prints the slowest call of
+each route. Set PLAYERS and MATCHES for a larger run."""
+import http.client
+import json
+import os
+import random
+import re
+import subprocess
+import threading
+import time
+from collections import defaultdict
+from concurrent.futures import ThreadPoolExecutor
+from datetime import datetime, timedelta, timezone
+
+PLAYERS = int(os.environ.get("PLAYERS", 60))
+MATCHES = int(os.environ.get("MATCHES", 5000))
+NAMES = [f"p{number:05}" for number in range(PLAYERS)]
+PASSWORD = "a long password"
+NOW = datetime.now(timezone.utc).replace(microsecond=0)
+SEASON = timedelta(days=300)
+
+per_thread = threading.local()
+slowest = defaultdict(float)
+reports = defaultdict(int)
+tokens = {}
+counted = {}  # the confirmed matches, by id
+
+
+def call(path, body=None, by=None):
+    if not hasattr(per_thread, "connection"):
+        per_thread.connection = http.client.HTTPConnection("127.0.0.1", int(os.environ["PORT"]))
+    method = "GET" if body is None else "POST"
+    headers = {"content-type": "application/json"}
+    if by:
+        headers["authorization"] = f"Bearer {tokens[by]}"
+    began = time.monotonic()
+    per_thread.connection.request(method, path, json.dumps(body) if body else None, headers)
+    response = per_thread.connection.getresponse()
+    text = response.read()
+    assert response.status < 300, (path, response.status, text)
+    route = method + " " + re.sub(r"[0-9a-f]{32}|p\d{5}|(?<=at=).*", "_", path)
+    slowest[route] = max(slowest[route], time.monotonic() - began)
+    return json.loads(text)
+
+
+def start():
+    settings = {**os.environ, "REFEREE_NAME": "ref", "REFEREE_PASSWORD": PASSWORD}
+    with open("server.log", "a") as log:
+        server = subprocess.Popen(
+            [os.environ["PROGRAM"]], env=settings, stdout=subprocess.PIPE, stderr=log
+        )
+    assert server.stdout.readline(), "the server didn't start"
+    return server
+
+
+def sign_in(path, name):
+    tokens[name] = call(path, {"name": name, "password": PASSWORD})["token"]
+
+
+def draw(played_at):
+    side = random.choice([1, 1, 2])
+    players = random.sample(NAMES, 2 * side)
+    sides = sorted([players[:side], players[side:]], reverse=random.random() < 0.3)
+    return played_at, *sides
+
+
+def play(played_at, winners, losers, games=((11, 7), (9, 11), (11, 5))):
+    body = {"winners": winners, "losers": losers, "games": games, "played_at": played_at.isoformat()}
+    # Whoever has reported fewer does it, to stay within the daily quota.
+    reporter, opponent = sorted([winners[0], losers[0]], key=lambda name: reports[name])
+    reports[reporter] += 1
+    match_id = call("/matches", body, reporter)["id"]
+    call(f"/matches/{match_id}/confirm", {}, opponent)
+    counted[match_id] = (played_at, match_id, winners, losers)
+    return match_id
+
+
+def replay(until):
+    ratings, opponents = dict.fromkeys(NAMES, 1500), defaultdict(set)
+    for played_at, _, winners, losers in sorted(counted.values()):
+        if played_at > until:
+            break
+        lead = (sum(map(ratings.get, winners)) - sum(map(ratings.get, losers))) / len(winners)
+        points = round(32 / (1 + 10 ** (lead / 400)))
+        for side, others, gain in [(winners, losers, points), (losers, winners, -points)]:
+            for name in side:
+                ratings[name] += gain
+                if played_at > until - timedelta(days=60):
+                    opponents[name].update(others)
+    return ratings, opponents
+
+
+def compare_with_replay():
+    assert {name: call(f"/players/{name}")["rating"] for name in NAMES} == replay(NOW)[0]
+    for at in [NOW, NOW - SEASON / 2, NOW - SEASON + timedelta(days=3)]:
+        ratings, opponents = replay(at)
+        expected = sorted((-ratings[name], name) for name in NAMES if len(opponents[name]) >= 3)
+        ranking = call(f"/ranking?at={at:%Y-%m-%dT%H:%M:%SZ}")["items"]
+        assert [(-item["rating"], item["name"]) for item in ranking] == expected
+
+
+def edit_oldest_matches():
+    sign_in("/login", "ref")
+    for _, match_id, _, _ in sorted(counted.values())[:10]:
+        before = replay(NOW)[0]
+        call(f"/matches/{match_id}/void", {"reason": "é" * 500}, "ref")
+        del counted[match_id]
+        after = replay(NOW)[0]
+        changed = call(f"/matches/{match_id}/revisions")["items"][0]["changed"]
+        assert changed == [
+            {"name": name, "before": before[name], "after": after[name]}
+            for name in NAMES
+            if before[name] != after[name]
+        ]
+    for days in range(1, 11):
+        play(*draw(NOW - SEASON - timedelta(days=days)), games=[(999, 997)] * 99)
+
+
+def read_largest_pages():
+    name = NAMES[0]
+    for path in ["/players", "/matches", f"/players/{name}/history", f"/players/{name}/revisions"]:
+        assert call(f"{path}?limit=200")["items"]
+    assert not call(f"/matches?player={name}&status=pending")["items"]
+
+
+def main():
+    random.seed(1)
+    # Each match is entered up to four days after it was played.
+    season = [
+        draw(NOW - SEASON * (1 - number / MATCHES) - timedelta(days=4 * random.random() ** 4))
+        for number in range(MATCHES)
+    ]
+    server = start()
+    try:
+        with ThreadPoolExecutor(4) as pool:
+            list(pool.map(lambda name: sign_in("/join", name), NAMES))
+        with ThreadPoolExecutor(16) as pool:
+            list(pool.map(lambda match: play(*match), season))
+        edit_oldest_matches()
+        per_thread.connection.close()
+        server.kill()
+        server.wait()
+        began = time.monotonic()
+        server = start()
+        slowest["restart"] = time.monotonic() - began
+        compare_with_replay()
+        read_largest_pages()
+    finally:
+        server.kill()
+        server.wait()
+        for route, seconds in sorted(slowest.items()):
+            print(f"{seconds * 1000:6.0f} ms  {route}")
+
+
+main()
