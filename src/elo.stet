@@ -16,6 +16,7 @@ const lead_limits = [
 
 // `total_lead` is the sum of the winners' ratings less the sum of the losers'.
 pub spec fn points_due(total_lead: Int, is_doubles: Bool) -> Int {
+  opaque
   lead_limits.count(limit => total_lead * (if is_doubles { 1 } else { 2 }) <= limit)
 }
 
@@ -51,6 +52,20 @@ pub fn Lineup.opponents(self, player: Str) -> [Text] {
   if @winners.has(player) { @losers } else if @losers.has(player) { @winners } else { [] }
 }
 
+// A player's rating after these matches, replayed from the start.
+pub spec fn replayed(matches: [Lineup], player: Str) -> Int {
+  last = matches.last() else return starting_rating
+  earlier = matches[..matches.size - 1]
+  lead = last.winners.sum(winner => replayed(earlier, winner))
+    - last.losers.sum(loser => replayed(earlier, loser))
+  replayed(earlier, player) + last.share(player, points_due(lead, last.winners.size == 2))
+}
+
+// What a player gains from a match that's worth `points`.
+pub spec fn Lineup.share(self, player: Str, points: Int) -> Int {
+  if @winners.has(player) { points } else if @losers.has(player) { -points } else { 0 }
+}
+
 // A match, with the ratings that its players brought to it, in the order of their sides.
 pub data Rated {
   lineup: Lineup,
@@ -59,15 +74,22 @@ pub data Rated {
   points: Points,
 } where winners_before.size == lineup.winners.size and losers_before.size == lineup.losers.size
 
-pub fn rate(
-  take lineup: Lineup,
-  take winners_before: List<Int>,
-  take losers_before: List<Int>,
-) -> Rated {
-  require winners_before.size == lineup.winners.size and losers_before.size == lineup.losers.size
+pub fn rate(lineup: Lineup, rating_of: fn(Text) -> Int) -> Rated {
+  claim result.lineup == lineup and result.has_due_points()
+  claim every player: Text {
+    if lineup.has(player) { result.before(player) == rating_of(player) }
+  }
 
+  (winners_before, losers_before) = (lineup.winners.map(rating_of), lineup.losers.map(rating_of))
   points = points_for(winners_before.sum() - losers_before.sum(), lineup.is_doubles())
   Rated { lineup, winners_before, losers_before, points }
+}
+
+pub spec fn Rated.has_due_points(self) -> Bool {
+  opaque
+  lead =
+    @lineup.winners.sum(winner => @before(winner)) - @lineup.losers.sum(loser => @before(loser))
+  @points == points_due(lead, @lineup.winners.size == 2)
 }
 
 pub fn Rated.gain(self, player: Str) -> Int {

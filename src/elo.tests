@@ -7,17 +7,22 @@ test "the table agrees with Elo's formula" {
   }
 }
 
-test "an upset moves more points than an expected win" {
+fn singles_points(winner: Int, loser: Int) -> Int {
   lineup = Lineup { winners: ["ann"], losers: ["bo"] }
-  expect rate(lineup, [1500], [1500]).points == 16
-  expect rate(lineup, [1700], [1300]).points == 3
-  expect rate(lineup, [1300], [1700]).points == 29
-  expect rate(lineup, [2219], [1500]).points == 1
-  expect rate(lineup, [2220], [1500]).points == 0
+  rate(lineup, player => if player == "ann" { winner } else { loser }).points
+}
+
+test "an upset moves more points than an expected win" {
+  expect singles_points(1500, 1500) == 16
+  expect singles_points(1700, 1300) == 3
+  expect singles_points(1300, 1700) == 29
+  expect singles_points(2219, 1500) == 1
+  expect singles_points(2220, 1500) == 0
 }
 
 test "doubles go by each side's average, and partners move together" {
-  rated = rate(Lineup { winners: ["ann", "bo"], losers: ["cy", "di"] }, [1200, 1600], [1450, 1550])
+  ratings = Map.of_pairs([("ann", 1200), ("bo", 1600), ("cy", 1450), ("di", 1550)])
+  rated = rate(Lineup { winners: ["ann", "bo"], losers: ["cy", "di"] }, player => ratings[player])
   expect ["ann", "bo", "cy", "di"].map(player => rated.after(player)) == [1220, 1620, 1430, 1530]
   expect rated.gain("ed") == 0
 }

@@ -1,5 +1,7 @@
 // The matches that count, in the order played. A match can be slotted in or taken out anywhere, and
 // only the later ones whose players it affected are replayed.
+part proofs/history
+
 import server/store
 import ./elo { Lineup, Rated }
 
@@ -28,6 +30,70 @@ pub History is store.Tables
 
 pub fn History.new() -> History { History {} }
 
+// ## What the claims mean
+
+pub spec fn History.lineup_at(self, slot: Slot) -> Lineup? { @rows.row(slot)?.lineup }
+
+// An `end` of none comes after every slot.
+pub spec fn is_before(slot: Slot, end: Slot?) -> Bool {
+  if end is some(limit) { slot < limit } else { true }
+}
+
+// The matches before `end`, in the order played.
+spec fn History.played_before(self, end: Slot?) -> [Lineup] {
+  opaque
+  rows = @rows.entries()
+  count = rows.find_where(row => not is_before(row.0, end)) else rows.size
+  rows[..count].map(row => row.1.lineup)
+}
+
+// The rating that comes of replaying every match before `end`. It reads no stored rating.
+pub spec fn History.true_rating(self, player: Str, end: Slot?) -> Int {
+  opaque
+  elo.replayed(@played_before(end), player)
+}
+
+// Whether every match has the ratings and the points that a full replay would give it.
+pub spec fn History.is_sound(self) -> Bool {
+  every slot: Slot {
+    if @rows.row(slot) is some(rated) { @is_right(slot, rated) }
+  }
+}
+
+spec fn History.is_right(self, slot: Slot, rated: Rated) -> Bool {
+  rated.has_due_points() and every player: Text {
+    if rated.lineup.has(player) { rated.before(player) == @true_rating(player, slot) }
+  }
+}
+
+// ## Reading
+
+// A player's rating just before `end`, or after all their matches if it's none.
+pub fn History.rating(self, player: Str, end: Slot? = none) -> Int {
+  claim if @is_sound() { result == @true_rating(player, end) }
+
+  latest = @latest_match(player, end)
+  proof rating_is_from_latest_match(self, player, latest, end)
+  slot = latest else return elo.starting_rating
+  (@rows.get(slot) else never).after(player)
+}
+
+// This tests each key, since a proof can't follow `before` on a walk by index.
+fn History.latest_match(self, player: Str, end: Slot?) -> Slot? {
+  claim if result is some(slot) { is_before(slot, end) and @plays_at(player, slot) }
+  claim @is_idle(player, result, end)
+
+  for row in @rows.all_with_key(it => it.player, player).reversed() {
+    slot = row.key()
+    if end is some(limit) and slot >= limit { continue }
+    return slot
+  }
+
+  none
+}
+
+// ## Editing
+
 // A later match that was rated again, because a player now brings a different rating to it.
 pub data Replay { slot: Slot, was: Rated, now: Rated }
 
@@ -37,68 +103,138 @@ pub type Shifts = Map<Text, Int>
 // What followed from an edit: the matches that were replayed, in order, and the shifts at the end.
 pub data Ripple { replays: List<Replay>, shifts: Shifts }
 
-// A player's rating just before `end`, or after all their matches if it's none.
-pub fn History.rating(self, player: Str, end: Slot? = none) -> Int {
-  latest = @rows.all_with_key(it => it.player, player).before(end).reversed().limit(1).to_list()
-  if latest.first() is some((_, rated)) { rated.after(player) } else { elo.starting_rating }
-}
-
 pub fn History.insert(edit self, slot: Slot, lineup: Lineup) -> Ripple {
-  rated = elo.rate(
-    lineup,
-    lineup.winners.map(player => @rating(player, slot)),
-    lineup.losers.map(player => @rating(player, slot)),
-  )
+  claim if (old self).is_sound() { @is_sound() and @is_shifted_by(result.shifts, old self) }
+  claim every other: Slot {
+    @lineup_at(other) == if other == slot { lineup } else { (old self).lineup_at(other) }
+  }
+
+  spec original = self
+  rated = elo.rate(lineup, player => @rating(player, slot))
   var shifts = Shifts()
   move_points(edit shifts, lineup, rated.points)
   @rows.insert(slot, rated)
-  @replay_after(slot, shifts)
+  proof mending_starts(self, original, slot, shifts)
+  @replay_after(slot, shifts, proof_only(original))
 }
 
 pub fn History.remove(edit self, slot: Slot) -> Ripple {
+  claim if (old self).is_sound() { @is_sound() and @is_shifted_by(result.shifts, old self) }
+  claim every other: Slot {
+    @lineup_at(other) == if other == slot { none } else { (old self).lineup_at(other) }
+  }
+
+  spec original = self
   rated = @rows.get(slot) else panic("there's no match in that slot")
   var shifts = Shifts()
   move_points(edit shifts, rated.lineup, -rated.points)
   @rows.remove(slot)
-  @replay_after(slot, shifts)
+  proof mending_starts(self, original, slot, shifts)
+  @replay_after(slot, shifts, proof_only(original))
 }
 
-fn History.replay_after(edit self, start: Slot, take shifts: Shifts) -> Ripple {
-  var replays = List<Replay>()
-  later = @rows.all().after(start).keys()
-  for slot in later {
-    was = @rows.get(slot) else never
-    lineup = was.lineup
-    if not (is_shifted(lineup.winners, shifts) or is_shifted(lineup.losers, shifts)) { continue }
-
-    now = elo.rate(
-      lineup,
-      shifted(lineup.winners, was.winners_before, shifts),
-      shifted(lineup.losers, was.losers_before, shifts),
-    )
-    move_points(edit shifts, lineup, now.points - was.points)
-    @rows.put(slot, now)
-    replays.push(Replay { slot, was, now })
+// Carries the shifts that an edit at `start` made through the matches that follow it.
+fn History.replay_after(
+  edit self,
+  start: Slot,
+  take shifts: Shifts,
+  original: ProofOnly<History>,
+) -> Ripple {
+  claim if (old self).is_mended_through(start, old shifts, original) {
+    @is_sound() and @is_shifted_by(result.shifts, original)
   }
 
+  claim every slot: Slot { @lineup_at(slot) == (old self).lineup_at(slot) }
+
+  // No match is replayed needlessly.
+  claim every replay in result.replays { replay.now != replay.was }
+
+  spec began_well = @is_mended_through(start, shifts, original)
+  spec var done = start
+  var replays = List<Replay>()
+  later = @slots_after(start)
+  for at, slot in later {
+    invariant done == if at == 0 { start } else { later[at - 1] }
+    invariant every other: Slot { @lineup_at(other) == (old self).lineup_at(other) }
+    invariant if began_well { @is_mended_through(done, shifts, original) }
+    invariant every replay in replays { replay.now != replay.was }
+
+    spec previous = self
+    spec previous_shifts = shifts
+    prove done < slot and @is_empty_between(done, slot)
+    if @replay_if_shifted(slot, edit shifts) is some(replay) { replays.push(replay) }
+    proof mending_goes_on(previous, previous_shifts, self, shifts, original, done, slot)
+    spec done = slot
+  }
+
+  prove @is_empty_between(done, none)
+  proof mending_ends(self, original, done, shifts)
   Ripple { replays, shifts }
+}
+
+fn History.slots_after(self, start: Slot) -> List<Slot> {
+  claim every at, slot in result {
+    previous = if at == 0 { start } else { result[at - 1] }
+    previous < slot and @is_empty_between(previous, slot)
+  }
+
+  claim @is_empty_between(result.last() else start, none)
+
+  slots = @rows.all().after(start).keys()
+  prove every slot in slots { start < slot }
+  prove every j in 0..slots.size {
+    every i in 0..j { slots[i] < slots[j] }
+  }
+
+  prove every slot: Slot {
+    if start < slot and @lineup_at(slot) is not none { slots.has(slot) }
+  }
+
+  slots
+}
+
+fn History.replay_if_shifted(edit self, slot: Slot, edit shifts: Shifts) -> Replay? {
+  claim @has_replayed(slot, shifts, old self, old shifts)
+  claim every other: Slot { @lineup_at(other) == (old self).lineup_at(other) }
+  claim if result is some(replay) { replay.now != replay.was }
+
+  was = @rows.get(slot) else never
+  lineup = was.lineup
+  if not (is_shifted(lineup.winners, shifts) or is_shifted(lineup.losers, shifts)) { return none }
+
+  now = elo.rate(lineup, player => was.before(player) + shift_of(shifts, player))
+  move_points(edit shifts, lineup, now.points - was.points)
+  @rows.put(slot, now)
+  Replay { slot, was, now }
 }
 
 fn shift_of(shifts: Shifts, player: Str) -> Int { shifts.get(player) else 0 }
 
-fn is_shifted(side: [Text], shifts: Shifts) -> Bool { side.any(player => shifts.has(player)) }
-
-fn shifted(side: [Text], ratings: [Int], shifts: Shifts) -> List<Int> {
-  List.filled_by(side.size, seat => ratings[seat] + shift_of(shifts, side[seat]))
+fn is_shifted(side: [Text], shifts: Shifts) -> Bool {
+  side.any(player => shift_of(shifts, player) != 0)
 }
 
 fn move_points(edit shifts: Shifts, lineup: Lineup, points: Int) {
+  claim every player: Text {
+    shift_of(shifts, player) == shift_of(old shifts, player) + lineup.share(player, points)
+  }
+
   if points == 0 { return }
-  for player in lineup.winners { add_shift(edit shifts, player, points) }
-  for player in lineup.losers { add_shift(edit shifts, player, -points) }
+  shift_side(edit shifts, lineup.winners, points)
+  shift_side(edit shifts, lineup.losers, -points)
 }
 
-fn add_shift(edit shifts: Shifts, player: Str, points: Int) {
-  total = shift_of(shifts, player) + points
-  if total == 0 { _ = shifts.swap_remove(player) } else { shifts[player] = total }
+fn shift_side(edit shifts: Shifts, side: [Text], points: Int) {
+  claim every player: Text {
+    shift_of(shifts, player) == shift_of(old shifts, player) + side.count_of(player) * points
+  }
+
+  for at, player in side {
+    invariant every other: Text {
+      shift_of(shifts, other) == shift_of(old shifts, other) + side[..at].count_of(other) * points
+    }
+
+    total = shift_of(shifts, player) + points
+    if total == 0 { _ = shifts.swap_remove(player) } else { shifts[player] = total }
+  }
 }
