@@ -77,7 +77,7 @@ pub data Rated {
 pub fn rate(lineup: Lineup, rating_of: fn(Text) -> Int) -> Rated {
   claim result.lineup == lineup and result.has_due_points()
   claim every player: Text {
-    if lineup.has(player) { result.before(player) == rating_of(player) }
+    if lineup.has(player) { result.brought(player) == rating_of(player) }
   }
 
   (winners_before, losers_before) = (lineup.winners.map(rating_of), lineup.losers.map(rating_of))
@@ -88,7 +88,7 @@ pub fn rate(lineup: Lineup, rating_of: fn(Text) -> Int) -> Rated {
 pub spec fn Rated.has_due_points(self) -> Bool {
   opaque
   lead =
-    @lineup.winners.sum(winner => @before(winner)) - @lineup.losers.sum(loser => @before(loser))
+    @lineup.winners.sum(winner => @brought(winner)) - @lineup.losers.sum(loser => @brought(loser))
   @points == points_due(lead, @lineup.winners.size == 2)
 }
 
@@ -102,8 +102,16 @@ pub fn Rated.gain(self, player: Str) -> Int {
   }
 }
 
+// `before` for claims, which need a value for every player.
+pub spec fn Rated.brought(self, player: Str) -> Int {
+  if @lineup.winners.find(player) is some(seat) { return @winners_before.get(seat) else 0 }
+  if @lineup.losers.find(player) is some(seat) { return @losers_before.get(seat) else 0 }
+  0
+}
+
 pub fn Rated.before(self, player: Str) -> Int {
   require @lineup.has(player)
+  claim result == @brought(player)
 
   if @lineup.winners.find(player) is some(seat) { return @winners_before[seat] }
   @losers_before[@lineup.losers.find(player) else never]

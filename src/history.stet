@@ -55,6 +55,7 @@ pub spec fn History.true_rating(self, player: Str, end: Slot?) -> Int {
 
 // Whether every match has the ratings and the points that a full replay would give it.
 pub spec fn History.is_sound(self) -> Bool {
+  opaque
   every slot: Slot {
     if @rows.row(slot) is some(rated) { @is_right(slot, rated) }
   }
@@ -62,7 +63,7 @@ pub spec fn History.is_sound(self) -> Bool {
 
 spec fn History.is_right(self, slot: Slot, rated: Rated) -> Bool {
   rated.has_due_points() and every player: Text {
-    if rated.lineup.has(player) { rated.before(player) == @true_rating(player, slot) }
+    if rated.lineup.has(player) { rated.brought(player) == @true_rating(player, slot) }
   }
 }
 

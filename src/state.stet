@@ -195,6 +195,14 @@ pub State is saved_state.Stored {
       })
 
     tx.guard_rule("the history has the confirmed matches, and no others", history_follows)
+
+    // Only the tests that break a rule on purpose skip this.
+    if not tx.skips_proof {
+      proved require if before.history.is_sound() { after.history.is_sound() }
+      proved require if before.rates_just_confirmed_matches() {
+        after.rates_just_confirmed_matches()
+      }
+    }
   }
 }
 
@@ -216,4 +224,18 @@ fn State.agrees_at(self, slot: Slot) -> Bool {
   } else {
     rated is none
   }
+}
+
+spec fn State.rates_just_confirmed_matches(self) -> Bool {
+  every slot: Slot { @history.lineup_at(slot) == @confirmed_at(slot) }
+}
+
+spec fn State.confirmed_at(self, slot: Slot) -> Lineup? {
+  Match { report, answer, voiding } = try @matches.row(slot.1)
+  counts = answer?.verdict == :confirmed and voiding is none
+  if counts and report.played_at == slot.0 { report.lineup } else { none }
+}
+
+pub proof fn a_new_ladder_is_right() {
+  claim State {}.history.is_sound() and State {}.rates_just_confirmed_matches()
 }

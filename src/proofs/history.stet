@@ -110,7 +110,7 @@ proof fn rating_is_from_latest_match(history: History, player: Str, latest: Slot
   require if latest is some(slot) { is_before(slot, end) and history.plays_at(player, slot) }
   claim if latest is none { history.true_rating(player, end) == elo.starting_rating }
   claim if history.is_sound() and latest is some(slot) and history.rows.row(slot) is some(rated) {
-    history.true_rating(player, end) == rated.before(player) + rated.gain(player)
+    history.true_rating(player, end) == rated.brought(player) + rated.gain(player)
   }
 
   idle_rating_stays(history, player, latest, end)
@@ -224,7 +224,7 @@ spec fn History.has_replayed(
     })
     and (every player: Text {
       if was.lineup.has(player) {
-        now.before(player) == was.before(player) + shift_of(previous_shifts, player)
+        now.brought(player) == was.brought(player) + shift_of(previous_shifts, player)
       }
     })
     and every player: Text {
