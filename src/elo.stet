@@ -136,3 +136,16 @@ pub proof fn only_winners_gain_and_only_losers_lose(rated: Rated, player: Text) 
     rated.lineup.losers.has(player) and not rated.lineup.winners.has(player)
   }
 }
+
+// The same of a replay: a match leaves its players' total as it was, costs no winner anything, and
+// changes nobody else's rating.
+pub proof fn a_match_only_moves_points(earlier: [Lineup], last: Lineup) {
+  spec matches = earlier + [last]
+  claim (last.winners + last.losers).sum(
+    player => replayed(matches, player) - replayed(earlier, player)
+  ) == 0
+  claim every winner in last.winners { replayed(matches, winner) >= replayed(earlier, winner) }
+  claim every other: Text {
+    last.has(other) or replayed(matches, other) == replayed(earlier, other)
+  }
+}

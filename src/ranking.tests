@@ -1,4 +1,3 @@
-import ./elo { Lineup }
 import ./plain_elo { Draw, names, rating_in, ratings_after }
 
 fn day(number: Int) -> Moment { Moment.epoch() + 24h * number }
