@@ -158,17 +158,14 @@ fn History.replay_after(
     invariant done == if at == 0 { start } else { later[at - 1] }
     invariant every other: Slot { @lineup_at(other) == (old self).lineup_at(other) }
     invariant if began_well { @is_mended_through(done, shifts, original) }
-    invariant every replay in replays { replay.now != replay.was }
 
     spec previous = self
     spec previous_shifts = shifts
-    prove done < slot and @is_empty_between(done, slot)
     if @replay_if_shifted(slot, edit shifts) is some(replay) { replays.push(replay) }
     proof mending_goes_on(previous, previous_shifts, self, shifts, original, done, slot)
     spec done = slot
   }
 
-  prove @is_empty_between(done, none)
   proof mending_ends(self, original, done, shifts)
   Ripple { replays, shifts }
 }

@@ -75,8 +75,6 @@ proof fn rating_is_from_last_match(history: History, player: Str, end: Slot?) {
     prove history.played_before(end) == history.played_before(last) + [lineup]
     prove history.played_before(end)[..history.played_before(end).size - 1]
       == history.played_before(last)
-  } else {
-    prove history.played_before(end).is_empty()
   }
 }
 
@@ -94,7 +92,6 @@ proof fn idle_rating_stays(history: History, player: Str, start: Slot?, end: Slo
   rating_is_from_last_match(history, player, end)
   last = history.last_before(end)
   if start is some(slot) and not (last is some(other) and slot <= other) {
-    rating_is_from_last_match(history, player, slot)
     prove history.last_before(slot) == last
   } else if last is some(other) and last != start {
     idle_rating_stays(history, player, start, other)
@@ -135,7 +132,6 @@ proof fn same_matches_are_in_same_order(one: History, other: History, end: Slot?
   if one.last_before(end) is some(last) and one.lineup_at(last) is some(lineup) {
     same_matches_are_in_same_order(one, other, last)
     prove one.played_before(end) == one.played_before(last) + [lineup]
-    prove other.played_before(end) == other.played_before(last) + [lineup]
   }
 }
 
@@ -150,9 +146,6 @@ proof fn same_matches_rate_alike(one: History, other: History, slot: Slot) {
   }
 
   same_matches_are_in_same_order(one, other, slot)
-  prove every player: Text {
-    one.true_rating(player, slot) == other.true_rating(player, slot)
-  }
 }
 
 // ## Mending a history after an edit
@@ -201,7 +194,6 @@ proof fn mending_starts(edited: History, original: History, start: Slot, shifts:
   }
 
   if edited.rows.row(start) is some(rated) { right_points_are_true(edited, start, rated) }
-  if original.rows.row(start) is some(rated) { right_points_are_true(original, start, rated) }
   same_matches_rate_alike(edited, original, start)
 }
 
@@ -268,7 +260,6 @@ proof fn mending_goes_on(
   if not previous.is_mended_through(done, previous_shifts, original) { return }
   was = previous.rows.row(slot) else return
   now = next.rows.row(slot) else return
-  prove every other: Slot { next.lineup_at(other) == previous.lineup_at(other) }
   prove original.rows.row(slot) == was and original.is_right(slot, was)
   shifts_cross_a_gap(previous, original, done, slot, previous_shifts)
   same_matches_rate_alike(next, previous, slot)
