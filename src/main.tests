@@ -298,6 +298,17 @@ test "a past ranking follows late results and voids, and idle players drop out" 
   })
 }
 
+test "a match is in the ranking for the time that it shows, however odd that is" {
+  played_at =
+    each("0000-01-01T00:00:00Z", "0001-01-01T00:00:00+23:59", "2027-02-01T12:00:00.123456789Z")
+  with_server(() => {
+    club = club_of("ann bo cy di")
+    ids = ["bo", "cy", "di"].map(loser => play(club, "ann", loser, played_at))
+    shown = get("/matches/{ids[0]}").text_at("played_at")
+    expect listed("/ranking?at={shown}", "name") == ["ann"]
+  })
+}
+
 // ## Revisions
 
 test "a late result is traced to a player two matches away, and so is its void" {
@@ -335,6 +346,17 @@ test "a late result is traced to a player two matches away, and so is its void" 
 }
 
 // ## Every route
+
+test "someone who has logged out can't write" {
+  with_server(() => {
+    (ann, bo, referee) = (sign_up("ann"), sign_up("bo"), log_in("ref"))
+    id = report(ann, "ann", "bo", february(1))
+    for client in [bo, referee] { expect client.post("/logout", "").status() == 204 }
+    expect bo.post("/matches", result("bo", "ann", february(2))).status() == 401
+    expect confirm(bo, id).status() == 401 and reject(bo, id).status() == 401
+    expect void(referee, id).status() == 401
+  })
+}
 
 fn set_up_customer(name: Str) -> Customer {
   rival_name = "{name}-rival"
