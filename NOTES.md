@@ -15,3 +15,19 @@
 4. Only a referee can void a match, and a voided match never counts again.
 5. I'm in the ranking exactly when I've met enough different opponents recently.
 6. When a late or voided match changes my rating, I can see which one it was, and the matches that carried the change to me.
+
+## Other rules
+- Matches played at the same moment are rated in the order reported, whichever was confirmed first.
+- A result can be reported however late, but not for a time after the server's clock.
+- The same players can have only one pending or confirmed match at one moment, so both sides reporting it doesn't count it twice. If they give different times, it's for them to reject one.
+- To correct a match, reject or void it and report it again. That makes a new match, which needs its own confirmation.
+- A match has 1 to 99 games, of 0 to 999 points a side. No game is drawn, and the winners win most of them. Games needn't be to 11, and the margin doesn't affect the points.
+- In doubles, one opponent's confirmation is enough, and a partner doesn't count as an opponent.
+- A side that's 720 or more points ahead gains nothing by winning, but has still met its opponents.
+- A ranking includes a match played at its very moment, and its opponents leave out one played exactly 60 days earlier. A ranking for a future time assumes that nobody plays again.
+- Players with the same rating share a rank, and are listed by name. Ratings don't decay, so someone who drops out of the ranking keeps theirs.
+- A revision records what happened at the time, and later ones don't rewrite it. It lists those whose current rating changed, and not someone whose rating only differed for a while in the past.
+- If a change reached someone by several paths, their chain shows one: each link follows the player who did most to change that match's points.
+- A player can report 200 matches in any 24 hours.
+- Names ignore case. An account can't be renamed or deleted, a password can't be changed or reset, and a referee can't be removed.
+- Every match is public, even if it's pending, rejected or voided, and so is a referee's reason.

@@ -1,3 +1,71 @@
 # Ratings With Late Results
 
-An HTTP service for a table tennis ladder. SPEC.md describes it.
+An HTTP service that keeps Elo ratings for a table tennis ladder. Players report singles and doubles, however late, an opponent confirms each one, and a referee can void it. The service slots the match into history or takes it out, replays the later matches that it affects, and records whose ratings changed, and through which matches.
+
+## Running it
+
+    stet build
+    REFEREE_NAME=ref REFEREE_PASSWORD='choose a long one' tmp/main
+
+It listens on `HOST` and `PORT` (127.0.0.1:8080), and keeps its data in the folder `DATA` (data/). The referee's account is made the first time that its name is given, so start with another name to add another referee.
+
+In a second shell, Ann reports a win and Bo confirms it:
+
+    api=127.0.0.1:8080
+    field() { python3 -c "import json, sys; print(json.load(sys.stdin)['$1'])"; }
+    ann=$(curl -s $api/join --json '{"name": "ann", "password": "a long password"}' | field token)
+    bo=$(curl -s $api/join --json '{"name": "bo", "password": "a longer password"}' | field token)
+    id=$(curl -s $api/matches -H "Authorization: Bearer $ann" --json '{
+      "winners": ["ann"], "losers": ["bo"],
+      "games": [[11, 7], [9, 11], [11, 5]], "played_at": "2027-01-04T18:30:00Z"}' | field id)
+    curl -s -X POST $api/matches/$id/confirm -H "Authorization: Bearer $bo"
+    curl -s $api/players/ann    # {"name":"ann","rating":1516}
+
+Then the referee voids it, and Ann asks why her rating changed:
+
+    ref=$(curl -s $api/login --json '{"name": "ref", "password": "choose a long one"}' | field token)
+    curl -s $api/matches/$id/void -H "Authorization: Bearer $ref" --json '{"reason": "a friendly"}'
+    curl -s $api/players/ann/revisions
+
+## Routes
+
+| Route | Who | What it does |
+|-|-|-|
+| `POST /join`, `POST /login` | anyone | Takes a `name` and a `password`, and returns a bearer `token` |
+| `POST /logout` | signed in | Ends that token |
+| `POST /matches` | one of its players | Reports a match. Each game has the match winners' points first |
+| `POST /matches/:id/confirm` | an opponent of its reporter | Makes a pending match count |
+| `POST /matches/:id/reject` | one of its players | Disputes or withdraws a pending match |
+| `POST /matches/:id/void` | a referee | Voids a pending or confirmed match, for a `reason` |
+| `GET /matches`, `GET /matches/:id` | anyone | Matches, latest report first. Filter by `player`, and by `status`: `pending`, `confirmed`, `rejected` or `voided` |
+| `GET /matches/:id/revisions` | anyone | For its confirmation and its void: how many matches were `replayed`, and whose ratings `changed` |
+| `GET /players`, `GET /players/:name` | anyone | Current ratings, whether ranked or not |
+| `GET /players/:name/history` | anyone | The matches that make up a rating, latest played first, with the rating `before` and `after` each |
+| `GET /players/:name/revisions` | anyone | Each confirmation or void that changed the rating, latest first, with its `chain` |
+| `GET /ranking` | anyone | The whole ranking, now or as in `?at=2027-01-04T00:00:00Z` |
+
+Other lists come in pages, as `{"items": […], "next": …}`. Pass `next` back as `from`, and set `limit` to as many as 200. A refusal has an `error` code and a `message`. To retry a write safely, send an `Idempotency-Key` header.
+
+A `chain` is the later matches that carried a change to someone, in the order played. If Ann's late win lowers Bo, so that Bo's next win takes a point more from Cy, then Cy's chain has that match, with `"carried_by": "bo"`, `"points_before": 16` and `"points_after": 17`. It's empty if the change came straight from the confirmed or voided match.
+
+## Ratings and the ranking
+
+Everyone starts at 1500. Each winner gains, and each loser loses, 32 / (1 + 10^(lead / 400)) points, to the nearest whole one, where the lead is the winners' average rating less the losers'. The ranking has those who met at least 3 different opponents in the 60 days up to its time.
+
+With 600 players and 100,000 matches, the server took about 300 MB, a ranking under 0.1 s, and voiding the very first match about 0.6 s. That time grows with the history, and the store refuses a change that takes over about a second, saving none of it. So somewhere past 150,000 matches, the oldest can no longer be voided or preceded.
+
+## What's proved, and what's tested
+
+Proved, taking the word of the libraries for storage and sign-in:
+- After any sequence of requests, the history has just the confirmed matches that aren't void, and the rating that's read from it, for any player and time, is what replaying them from the start in the order played would give.
+- A match moves whole points that sum to zero. It costs no winner anything, and changes nobody else's rating. A bigger surprise never earns less.
+- A report comes from one of its players, and is never altered. Only someone on the other side from its reporter confirms it. Only a referee voids it, and it stays void.
+- Of the players that it's given, the ranking has just those with enough recent opponents, at their replayed ratings, best first.
+
+The rules about reports, confirmations and voids, and about which matches are in the history, are also checked at every write.
+
+Only tested:
+- That the table of points is Elo's formula, for every lead of up to 2,000.
+- That just the affected matches are replayed, and that the revisions and their chains are right.
+- That the ranking is given every player once, and its rank numbers.
+- That fair requests succeed, and what the replies say, including with concurrent callers, crashes and a failing disk. test/season.py compares the built server with a separate full replay.

@@ -191,6 +191,7 @@ fn History.slots_after(self, start: Slot) -> List<Slot> {
   slots
 }
 
+// Rates the match at `slot` again if any of its players' ratings has shifted.
 fn History.replay_if_shifted(edit self, slot: Slot, edit shifts: Shifts) -> Replay? {
   claim @has_replayed(slot, shifts, old self, old shifts)
   claim every other: Slot { @lineup_at(other) == (old self).lineup_at(other) }

@@ -1,4 +1,14 @@
 // A table tennis ladder, whose Elo ratings allow for results that are reported late or voided.
+//
+// What must never happen, and what stops it:
+// - A rating differs from a full replay of the confirmed matches. history.stet proves that of each
+//   edit, and `State.rules` of every route.
+// - A match makes or destroys points. The claims in elo.stet rule that out.
+// - A match counts without an opponent's word, is altered, or is voided by a player. `State.rules`
+//   refuses those, whichever route tries.
+// - Someone is ranked with too few recent opponents, or left out with enough. See the claims in
+//   ranking.stet.
+// - A rating changes with no trace. `State.revise` saves a revision with each edit to the history.
 
 import cores
 import settings
