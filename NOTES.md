@@ -18,7 +18,7 @@
 
 ## Other rules
 - Matches played at the same moment are rated in the order reported, whichever was confirmed first.
-- A result can be reported however late, but not for a time after the server's clock.
+- A result can be reported however late, but not for a time after the server's clock, or before year 1.
 - The same players can have only one pending or confirmed match at one moment, so both sides reporting it doesn't count it twice. If they give different times, it's for them to reject one.
 - To correct a match, reject or void it and report it again. That makes a new match, which needs its own confirmation.
 - A match has 1 to 99 games, of 0 to 999 points a side. No game is drawn, and the winners win most of them. Games needn't be to 11, and the margin doesn't affect the points.

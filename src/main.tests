@@ -103,6 +103,10 @@ test "a report that can't be right is refused" {
     }
 
     expect ann.post("/matches", result("ann", "bo", "2027-03-01T10:00:00Z")).status() == 400
+    for date in ["0000-01-01T00:00:00+23:59", "0000-01-01T00:00:00Z", "0001-01-01T00:00:00+23:59"] {
+      expect ann.post("/matches", result("ann", "bo", date)).status() == 400
+    }
+
     expect listed("/matches", "id").is_empty()
   })
 }
@@ -300,7 +304,7 @@ test "a past ranking follows late results and voids, and idle players drop out" 
 
 test "a match is in the ranking for the time that it shows, however odd that is" {
   played_at =
-    each("0000-01-01T00:00:00Z", "0001-01-01T00:00:00+23:59", "2027-02-01T12:00:00.123456789Z")
+    each("0001-01-01T00:00:00Z", "0001-01-02T00:00:00+23:59", "2027-02-01T12:00:00.123456789Z")
   with_server(() => {
     club = club_of("ann bo cy di")
     ids = ["bo", "cy", "di"].map(loser => play(club, "ann", loser, played_at))
