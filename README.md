@@ -52,7 +52,7 @@ A `chain` is the later matches that carried a change to someone, in the order pl
 
 Everyone starts at 1500. Each winner gains, and each loser loses, 32 / (1 + 10^(lead / 400)) points, to the nearest whole one, where the lead is the winners' average rating less the losers'. The ranking has those who met at least 3 different opponents in the 60 days up to its time.
 
-With 600 players and 100,000 matches, the server took about 300 MB, a ranking under 0.1 s, and voiding the very first match about 0.6 s. That time grows with the history, and the store refuses a change that takes over about a second, saving none of it. So somewhere past 150,000 matches, the oldest can no longer be voided or preceded.
+With 600 players and 100,000 matches, the server took about 300 MB, a ranking under 0.1 s, and voiding the very first match about 0.5 s. That time grows with the history, and the store refuses a change that takes over about a second, saving none of it. So by our estimate, at about 200,000 matches it would refuse to void the oldest, or to slot one in before them.
 
 ## What's proved, and what's tested
 

@@ -1,6 +1,6 @@
 // The ranking at any moment, worked out from the history as it's now known.
-import ./elo { Lineup }
-import ./history { History, Slot }
+import ./elo { Lineup, Rated }
+import ./history { History, Slot, rating_is_from_latest_match }
 
 pub const min_opponents = 3
 pub const window_days = 60
@@ -8,60 +8,134 @@ pub const window_days = 60
 pub data Standing { player: Text, rating: Int, opponents: Int }
 
 // The first slot that's later than `time`.
-fn slot_after(time: Moment) -> Slot { (time + 1us, "") }
-
-spec fn is_recent_meeting(
-  history: History,
-  slot: Slot,
-  player: Str,
-  other: Str,
-  at: Moment,
-) -> Bool {
-  Lineup { winners, losers } = history.lineup_at(slot) else return false
-  are_opposed =
-    (winners.has(player) and losers.has(other)) or (losers.has(player) and winners.has(other))
-  are_opposed and at - 24h * window_days < slot.0 <= at
-}
-
-fn recent_opponents(history: History, player: Str, at: Moment) -> Set<Text> {
-  claim every other in result {
-    any slot: Slot { is_recent_meeting(history, slot, player, other, at) }
+fn slot_after(time: Moment) -> Slot {
+  // The last Moment of all has none, but that's in about the year 20,000.
+  claim if time + 1us > time {
+    every slot: Slot { (slot < result) == (slot.0 <= time) }
   }
 
+  (time + 1us, "")
+}
+
+// The matches in the window that ends at `at`, in the order played.
+fn recent_matches(history: History, at: Moment) -> List<(Slot, Rated)> {
+  claim every (slot, rated) in result { is_recent(slot, at) and history.rows.row(slot) == rated }
   claim every slot: Slot {
-    every other: Text {
-      if is_recent_meeting(history, slot, player, other, at) { result.has(other) }
+    if is_recent(slot, at) and history.lineup_at(slot) is not none {
+      result.any(row => row.0 == slot)
     }
   }
 
-  var opponents = Set<Text>()
-  for row in history.rows.all_with_key(it => it.player, player).reversed() {
-    invariant every slot: Slot {
+  claim every j in 0..result.size {
+    every i in 0..j { result[i].0 < result[j].0 }
+  }
+
+  history.rows.all().from(slot_after(at - 24h * window_days)).before(slot_after(at)).to_list()
+}
+
+spec fn is_recent(slot: Slot, at: Moment) -> Bool {
+  slot_after(at - 24h * window_days) <= slot and slot < slot_after(at)
+}
+
+type Opponents = Map<Text, Set<Text>>
+
+spec fn has_met(opponents: Opponents, player: Str, other: Str) -> Bool {
+  opponents.get(player) is some(met) and met.has(other)
+}
+
+spec fn are_opposed(lineup: Lineup, player: Str, other: Str) -> Bool {
+  Lineup { winners, losers } = lineup
+  (winners.has(player) and losers.has(other)) or (losers.has(player) and winners.has(other))
+}
+
+fn opponents_in(matches: [(Slot, Rated)]) -> Opponents {
+  claim every player: Text {
+    every other: Text {
+      has_met(result, player, other) == matches.any(row => are_opposed(row.1.lineup, player, other))
+    }
+  }
+
+  var opponents = Opponents()
+  for done, (_, rated) in matches {
+    invariant every player: Text {
       every other: Text {
-        if is_recent_meeting(history, slot, player, other, at) {
-          opponents.has(other) or _rest.rows_left().has(slot)
-        }
+        has_met(opponents, player, other)
+          == matches[..done].any(row => are_opposed(row.1.lineup, player, other))
       }
     }
 
-    (played_at, _) = row.key()
-    if played_at <= at - 24h * window_days { break }
-    if played_at <= at { opponents.extend(row.value().lineup.opponents(player)) }
+    add_opponents(edit opponents, rated.lineup.winners, rated.lineup.losers)
+    add_opponents(edit opponents, rated.lineup.losers, rated.lineup.winners)
   }
 
   opponents
 }
 
+fn add_opponents(edit opponents: Opponents, side: [Text], other_side: [Text]) {
+  claim every player: Text {
+    every other: Text {
+      has_met(opponents, player, other)
+        == (has_met(old opponents, player, other) or (side.has(player) and other_side.has(other)))
+    }
+  }
+
+  for done, member in side {
+    invariant every player: Text {
+      every other: Text {
+        has_met(opponents, player, other)
+          == (has_met(old opponents, player, other)
+            or (side[..done].has(player) and other_side.has(other)))
+      }
+    }
+
+    opponents.get_or_insert(member, Set()).extend(other_side)
+  }
+}
+
+// Where each player's last match is in the list.
+fn last_positions(matches: [(Slot, Rated)]) -> Map<Text, Size> {
+  claim every player, last in result { last < matches.size and matches[last].1.lineup.has(player) }
+  claim every i, row in matches {
+    every player: Text {
+      if row.1.lineup.has(player) { result.get(player) is some(last) and i <= last }
+    }
+  }
+
+  var positions = Map<Text, Size>()
+  for done, (_, rated) in matches {
+    invariant every player, last in positions { last < done and matches[last].1.lineup.has(player) }
+    invariant every i in 0..done {
+      every player: Text {
+        if matches[i].1.lineup.has(player) { positions.get(player) is some(last) and i <= last }
+      }
+    }
+
+    spec earlier = positions
+    players = rated.lineup.players()
+    for seat, player in players {
+      invariant every other: Text {
+        positions.get(other) == if players[..seat].has(other) { done } else { earlier.get(other) }
+      }
+
+      positions[player] = done
+    }
+  }
+
+  positions
+}
+
 // Those of `players` who qualify, best first. Any who tie stay in the order that they were given.
+// It reads only the window's matches, so a past ranking costs no more than today's.
 pub fn standings(history: History, players: [Text], at: Moment) -> List<Standing> {
+  spec met = opponents_in(recent_matches(history, at))
   claim every standing in result {
     players.has(standing.player)
-      and standing.opponents == recent_opponents(history, standing.player, at).size
+      and met.get(standing.player)?.size == standing.opponents
       and standing.opponents >= min_opponents
   }
 
   claim every player in players {
-    if recent_opponents(history, player, at).size >= min_opponents {
+    if met.get(player) is some(others) and others.size >= min_opponents {
       result.any(standing => standing.player == player)
     }
   }
@@ -74,12 +148,17 @@ pub fn standings(history: History, players: [Text], at: Moment) -> List<Standing
 
   claim every i in 1..result.size { result[i - 1].rating >= result[i].rating }
 
+  recent = recent_matches(history, at)
+  (opponents, positions) = (opponents_in(recent), last_positions(recent))
   var found = List<Standing>()
   for player in players {
-    opponents = recent_opponents(history, player, at).size
-    if opponents >= min_opponents {
-      found.push(Standing { player, rating: history.rating(player, slot_after(at)), opponents })
-    }
+    others = opponents.get(player) else continue
+    if others.size < min_opponents { continue }
+
+    last = recent[positions[player]]
+    prove history.is_idle(player, last.0, slot_after(at))
+    proof rating_is_from_latest_match(history, player, last.0, slot_after(at))
+    found.push(Standing { player, rating: last.1.after(player), opponents: others.size })
   }
 
   found.sort_by(standing => -standing.rating)

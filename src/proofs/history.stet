@@ -6,7 +6,7 @@ spec fn History.plays_at(self, player: Str, slot: Slot) -> Bool {
 }
 
 // Whether a player has no match after `start` and before `end`. A start of none is the beginning.
-spec fn History.is_idle(self, player: Str, start: Slot?, end: Slot?) -> Bool {
+pub spec fn History.is_idle(self, player: Str, start: Slot?, end: Slot?) -> Bool {
   every slot: Slot {
     if is_before(slot, end) and @plays_at(player, slot) { start is some(latest) and slot <= latest }
   }
@@ -102,7 +102,7 @@ proof fn right_points_are_true(history: History, slot: Slot, rated: Rated) {
   claim if history.is_right(slot, rated) { rated.points == history.true_points(slot, rated.lineup) }
 }
 
-proof fn rating_is_from_latest_match(history: History, player: Str, latest: Slot?, end: Slot?) {
+pub proof fn rating_is_from_latest_match(history: History, player: Str, latest: Slot?, end: Slot?) {
   require history.is_idle(player, latest, end)
   require if latest is some(slot) { is_before(slot, end) and history.plays_at(player, slot) }
   claim if latest is none { history.true_rating(player, end) == elo.starting_rating }
