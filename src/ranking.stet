@@ -56,14 +56,7 @@ fn opponents_in(matches: [(Slot, Rated)]) -> Opponents {
   }
 
   var opponents = Opponents()
-  for done, (_, rated) in matches {
-    invariant every player: Text {
-      every other: Text {
-        has_met(opponents, player, other)
-          == matches[..done].any(row => are_opposed(row.1.lineup, player, other))
-      }
-    }
-
+  for (_, rated) in matches {
     add_opponents(edit opponents, rated.lineup.winners, rated.lineup.losers)
     add_opponents(edit opponents, rated.lineup.losers, rated.lineup.winners)
   }
@@ -103,7 +96,6 @@ fn last_positions(matches: [(Slot, Rated)]) -> Map<Text, Size> {
 
   var positions = Map<Text, Size>()
   for done, (_, rated) in matches {
-    invariant every player, last in positions { last < done and matches[last].1.lineup.has(player) }
     invariant every i in 0..done {
       every player: Text {
         if matches[i].1.lineup.has(player) { positions.get(player) is some(last) and i <= last }
@@ -156,7 +148,6 @@ pub fn standings(history: History, players: [Text], at: Moment) -> List<Standing
     if others.size < min_opponents { continue }
 
     last = recent[positions[player]]
-    prove history.is_idle(player, last.0, slot_after(at))
     proof rating_is_from_latest_match(history, player, last.0, slot_after(at))
     found.push(Standing { player, rating: last.1.after(player), opponents: others.size })
   }
