@@ -15,9 +15,9 @@
 4. Only a referee can void a match, and a voided match never counts again.
 5. I'm in the ranking exactly when I've met enough different opponents recently.
 6. When a late or voided match changes my rating, I can see which one it was, and the matches that carried the change to me.
+7. Matches played at the same moment are rated in the order reported, whichever was confirmed first, even if the server restarted or its clock was set back in between.
 
 ## Other rules
-- Matches played at the same moment are rated in the order reported, whichever was confirmed first.
 - A result can be reported however late, but not for a time after the server's clock, or before year 1.
 - The same players can have only one pending or confirmed match at one moment, so both sides reporting it doesn't count it twice. If they give different times, it's for them to reject one.
 - To correct a match, reject or void it and report it again. That makes a new match, which needs its own confirmation.

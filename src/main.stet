@@ -8,6 +8,8 @@
 //   refuses those, whichever route tries.
 // - Someone is ranked with too few recent opponents, or left out with enough. See the claims in
 //   ranking.stet.
+// - Matches played at the same moment are rated out of the order reported. Their ids order them,
+//   and `State.rules` refuses an id that sorts before an earlier one.
 // - A rating changes with no trace. `State.revise` saves a revision with each edit to the history.
 
 import cores

@@ -3,7 +3,10 @@ import json
 import tasks
 import server/access_test { Customer }
 import server/request_search
-import server/scenarios { Reply, TestClient, anonymous, as_user, day, kill, start, wait }
+import server/scenarios {
+  Reply, TestClient, anonymous, as_user, day, kill, move_clock, power_loss, send_sigterm, start,
+  wait,
+}
 
 with scenarios
 
@@ -275,6 +278,45 @@ test "a player's history is in the order played, and ties go by the order report
     expect numbers("/players/ann/history", "after") == [1515, 1499, 1516]
     expect get("/players/ann").int_at("rating") == 1515
     expect get("/players/zed/history").status() == 404
+  })
+}
+
+type Interruption = nothing | restart | crash | power_cut
+
+fn interrupt(how: Interruption) {
+  match how {
+    :nothing => return
+    :restart => send_sigterm()
+    :crash => kill()
+    :power_cut => power_loss()
+  }
+
+  start([])
+}
+
+// The store's clock stands still through a step back of up to a minute, and follows a larger one.
+test "ties go by the order reported, even across a restart or with the clock set back" {
+  (how, step_back) = (each(Interruption.all), each(0s, 30s, day * 7))
+  with_server(() => {
+    (ann, bo) = (sign_up("ann"), sign_up("bo"))
+    _ = sign_up("cy")
+    first = report(bo, "bo", "ann", february(1))
+    move_clock(-step_back)
+    interrupt(how)
+    second = report(log_in("cy"), "ann", "cy", february(1))
+    expect confirm(ann, second).status() == 200
+    move_clock(-step_back)
+    interrupt(how)
+    expect confirm(ann, first).status() == 200
+
+    expect listed("/matches", "id") == [second, first]
+    expect listed("/players/ann/history", "match_id") == [second, first]
+    expect ratings() == [1501, 1516, 1483]  // The other order would give 1499, 1517 and 1484.
+    expect listed("/players/ann/revisions", "match_id") == [first, second]
+    if step_back > 1m {
+      times = listed("/matches", "reported.at")
+      expect times[0] < times[1]  // The server did see its clock go back.
+    }
   })
 }
 

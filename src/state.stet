@@ -187,6 +187,17 @@ pub State is saved_state.Stored {
     kept_revisions = tx.keeps_rule("a revision is never changed or removed", revisions_stay)
     proved require kept_revisions
 
+    // Ids order the matches that were played at the same moment, and each list of revisions.
+    // `tx.new_id` says that its ids grow, but it has no claim that a proof could use.
+    ids_grow = after.matches.all_changes(before.matches, (id, was, _) => {
+      was is not none or before.matches.all().after(id).limit(1).count() == 0
+    })
+      and revisions.all_changes(before.revisions, (id, was, _) => {
+        was is not none or before.revisions.all().after(id).limit(1).count() == 0
+      })
+
+    tx.guard_rule("a new match or revision sorts after the earlier ones", ids_grow)
+
     history_follows = after.matches.all_changes(before.matches, (id, _, now) => {
       now is some(entry) and after.agrees_at((entry.report.played_at, id))
     })

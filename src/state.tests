@@ -45,6 +45,13 @@ test "a report comes from one of its players, and never changes" {
   expect not is_allowed(with_pending_match(), "ann", state => state.matches.remove("m"))
 }
 
+test "a new match sorts after the earlier ones" {
+  before = with_pending_match()
+  other = Match(Report { ..doubles(), played_at: Moment.epoch() - 1h })
+  expect is_allowed(before, "ann", state => state.matches.put("n", other))
+  expect not is_allowed(before, "ann", state => state.matches.put("l", other))
+}
+
 fn report_at(edit state: State, player: Str, second: Int) {
   now = Moment.from_seconds(second)
   var tx = saved_state.fake_tx(player, now)
@@ -119,4 +126,22 @@ test "a revision is never changed or removed" {
   expect not is_allowed(before, "cy", state => {
     _ = state.revisions.update(id, revision => { revision.cause = :voided })
   })
+}
+
+// Confirms the match as a route would, and then saves its revision under another id.
+fn confirm_under(edit state: State, match_id: Str, revision_id: Str) {
+  var tx = saved_state.fake_tx("cy", Moment.epoch())
+  state.add_answer(edit tx, match_id, :confirmed)
+  for (id, revision) in state.revisions.all_with_key(it => it.match_id, match_id).to_list() {
+    state.revisions.remove(id)
+    state.revisions.insert(revision_id, revision)
+  }
+}
+
+test "a new revision sorts after the earlier ones" {
+  var before = with_pending_match()
+  before.matches.put("n", Match(Report { ..doubles(), played_at: Moment.epoch() - 1h }))
+  confirm_under(edit before, "m", "2")
+  expect is_allowed(before, "cy", state => confirm_under(edit state, "n", "3"))
+  expect not is_allowed(before, "cy", state => confirm_under(edit state, "n", "1"))
 }
