@@ -67,6 +67,45 @@ spec fn History.is_right(self, slot: Slot, rated: Rated) -> Bool {
   }
 }
 
+// The history before and after the match at `start` was inserted or removed.
+pub spec data Rewrite { start: Slot, was: History, now: History }
+
+// How far that moved a player's rating just before `end`, going by full replays of both.
+pub spec fn Rewrite.shift(self, player: Str, end: Slot?) -> Int {
+  @now.true_rating(player, end) - @was.true_rating(player, end)
+}
+
+// Whether there's a later match at `slot`, to which a player now brings a different rating.
+pub spec fn Rewrite.affects(self, slot: Slot) -> Bool {
+  Lineup { winners, losers } = @now.lineup_at(slot) else return false
+  @start < slot and (winners + losers).any(player => @shift(player, slot) != 0)
+}
+
+// Whether `replays` is just the affected matches, once each and in the order played.
+pub spec fn Rewrite.is_listed_by(self, replays: [Replay]) -> Bool {
+  replays.map(replay => replay.slot)
+      == @now.rows.entries().map(row => row.0).filter(slot => @affects(slot))
+    and @has_changes(replays)
+}
+
+// Whether each replay has its match as it was and as it is, and the other matches are untouched.
+pub spec fn Rewrite.has_changes(self, replays: [Replay]) -> Bool {
+  (every replay in replays {
+    @start < replay.slot
+      and @was.rows.row(replay.slot) == replay.was
+      and @now.rows.row(replay.slot) == replay.now
+      and replay.now != replay.was
+  })
+    and (every j in 0..replays.size {
+      every i in 0..j { replays[i].slot < replays[j].slot }
+    })
+    and every slot: Slot {
+      slot == @start
+        or @now.rows.row(slot) == @was.rows.row(slot)
+        or replays.any(replay => replay.slot == slot)
+    }
+}
+
 // ## Reading
 
 // A player's rating just before `end`, or after all their matches if it's none.
@@ -106,9 +145,15 @@ pub data Ripple { replays: List<Replay>, shifts: Shifts }
 
 pub fn History.insert(edit self, slot: Slot, lineup: Lineup) -> Ripple {
   claim if (old self).is_sound() { @is_sound() and @is_shifted_by(result.shifts, old self) }
+  claim if (old self).is_sound() {
+    Rewrite { start: slot, was: old self, now: self }.is_listed_by(result.replays)
+  }
+
   claim every other: Slot {
     @lineup_at(other) == if other == slot { lineup } else { (old self).lineup_at(other) }
   }
+
+  claim elo.rate.calls.size == 1 + result.replays.size
 
   spec original = self
   rated = elo.rate(lineup, player => @rating(player, slot))
@@ -121,9 +166,15 @@ pub fn History.insert(edit self, slot: Slot, lineup: Lineup) -> Ripple {
 
 pub fn History.remove(edit self, slot: Slot) -> Ripple {
   claim if (old self).is_sound() { @is_sound() and @is_shifted_by(result.shifts, old self) }
+  claim if (old self).is_sound() {
+    Rewrite { start: slot, was: old self, now: self }.is_listed_by(result.replays)
+  }
+
   claim every other: Slot {
     @lineup_at(other) == if other == slot { none } else { (old self).lineup_at(other) }
   }
+
+  claim elo.rate.calls.size == result.replays.size
 
   spec original = self
   rated = @rows.get(slot) else panic("there's no match in that slot")
@@ -141,14 +192,20 @@ fn History.replay_after(
   take shifts: Shifts,
   original: ProofOnly<History>,
 ) -> Ripple {
+  proved require every slot: Slot { slot == start or @rows.row(slot) == original.rows.row(slot) }
   claim if (old self).is_mended_through(start, old shifts, original) {
     @is_sound() and @is_shifted_by(result.shifts, original)
   }
 
   claim every slot: Slot { @lineup_at(slot) == (old self).lineup_at(slot) }
 
-  // No match is replayed needlessly.
+  claim if (old self).is_mended_through(start, old shifts, original) {
+    Rewrite { start, was: original, now: self }.is_listed_by(result.replays)
+  }
+
+  // No match is replayed needlessly, or without being listed.
   claim every replay in result.replays { replay.now != replay.was }
+  claim elo.rate.calls.size == result.replays.size
 
   spec began_well = @is_mended_through(start, shifts, original)
   spec var done = start
@@ -158,6 +215,9 @@ fn History.replay_after(
     invariant done == if at == 0 { start } else { later[at - 1] }
     invariant every other: Slot { @lineup_at(other) == (old self).lineup_at(other) }
     invariant if began_well { @is_mended_through(done, shifts, original) }
+    invariant Rewrite { start, was: original, now: self }.has_changes(replays)
+    invariant start <= done and every replay in replays { replay.slot <= done }
+    invariant elo.rate.calls.size == replays.size
 
     spec previous = self
     spec previous_shifts = shifts
@@ -167,6 +227,7 @@ fn History.replay_after(
   }
 
   proof mending_ends(self, original, done, shifts)
+  proof changes_are_the_affected_matches(Rewrite { start, was: original, now: self }, replays)
   Ripple { replays, shifts }
 }
 
@@ -195,7 +256,20 @@ fn History.slots_after(self, start: Slot) -> List<Slot> {
 fn History.replay_if_shifted(edit self, slot: Slot, edit shifts: Shifts) -> Replay? {
   claim @has_replayed(slot, shifts, old self, old shifts)
   claim every other: Slot { @lineup_at(other) == (old self).lineup_at(other) }
-  claim if result is some(replay) { replay.now != replay.was }
+  claim every other: Slot {
+    other == slot or @rows.row(other) == (old self).rows.row(other)
+  }
+
+  claim if result is some(replay) {
+    replay.slot == slot
+      and (old self).rows.row(slot) == replay.was
+      and @rows.row(slot) == replay.now
+      and replay.now != replay.was
+  } else {
+    @rows.row(slot) == (old self).rows.row(slot)
+  }
+
+  claim elo.rate.calls.size == if result is none { 0 } else { 1 }
 
   was = @rows.get(slot) else never
   lineup = was.lineup

@@ -288,3 +288,44 @@ proof fn mending_ends(history: History, original: History, done: Slot, shifts: S
     shifts_cross_a_gap(history, original, done, none, shifts)
   }
 }
+
+// ## Which matches are replayed
+
+// Whether both histories are sound, and have the same matches except at `start`.
+pub spec fn Rewrite.is_sound(self) -> Bool {
+  @was.is_sound() and @now.is_sound() and every slot: Slot {
+    slot == @start or @now.lineup_at(slot) == @was.lineup_at(slot)
+  }
+}
+
+proof fn a_match_changes_if_affected(rewrite: Rewrite, slot: Slot) {
+  require rewrite.is_sound() and rewrite.start < slot
+  claim rewrite.affects(slot) == (rewrite.now.rows.row(slot) != rewrite.was.rows.row(slot))
+
+  was = rewrite.was.rows.row(slot) else return
+  now = rewrite.now.rows.row(slot) else return
+  prove rewrite.was.is_right(slot, was) and rewrite.now.is_right(slot, now)
+  same_ratings_rate_alike(was, now)
+}
+
+proof fn same_ratings_rate_alike(was: Rated, now: Rated) {
+  require was.lineup == now.lineup and was.has_due_points() and now.has_due_points()
+  claim (was != now) == (now.lineup.winners + now.lineup.losers).any(
+    player => now.brought(player) != was.brought(player)
+  )
+}
+
+proof fn changes_are_the_affected_matches(rewrite: Rewrite, replays: [Replay]) {
+  claim if rewrite.is_sound() and rewrite.has_changes(replays) { rewrite.is_listed_by(replays) }
+
+  if not (rewrite.is_sound() and rewrite.has_changes(replays)) { return }
+  listed = replays.map(replay => replay.slot)
+  slots = rewrite.now.rows.entries().map(row => row.0)
+  affected = slots.filter(slot => rewrite.affects(slot))
+  prove every slot: Slot { listed.has(slot) == rewrite.affects(slot) } by {
+    if rewrite.start < slot { a_match_changes_if_affected(rewrite, slot) }
+  }
+
+  prove every slot: Slot { affected.has(slot) == rewrite.affects(slot) }
+  same_members_sorted(listed, affected, (a, b) => a < b)
+}
