@@ -27,7 +27,7 @@
 - A ranking includes a match played at its very moment, and its opponents leave out one played exactly 60 days earlier. A ranking for a future time assumes that nobody plays again.
 - Players with the same rating share a rank, and are listed by name. Ratings don't decay, so someone who drops out of the ranking keeps theirs.
 - A revision records what happened at the time, and later ones don't rewrite it. It lists those whose current rating changed, and not someone whose rating only differed for a while in the past.
-- If a change reached someone by several paths, their chain shows one: each link follows the player who did most to change that match's points.
+- If a change reached someone by several paths, their chain shows one: each link follows the player who did most to change that match's points. If several did as much, it's the first of them in the report, with winners before losers.
 - A player can report 200 matches in any 24 hours.
 - Names ignore case. An account can't be renamed or deleted, a password can't be changed or reset, and a referee can't be removed.
 - Every match is public, even if it's pending, rejected or voided, and so is a referee's reason.

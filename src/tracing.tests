@@ -9,6 +9,47 @@ fn plain_ratings(history: History, end: Slot? = none) -> Map<Text, Int> {
 
 const players: List<Text> = List.filled_by(12, number => "p{number}")
 
+// A match that follows the edited one, and how far the edit raised the ratings brought to it.
+data Later {
+  slot: Slot,
+  lineup: Lineup,
+  points_before: Int,
+  points_after: Int,
+  rises: Map<Text, Int>,
+}
+
+fn matches_after(was: History, now: History, start: Slot) -> List<Later> {
+  now.rows.all().after(start).to_list().map(((slot, rated)) => {
+    (before, after) = (plain_ratings(was, slot), plain_ratings(now, slot))
+    Later {
+      slot,
+      lineup: rated.lineup,
+      points_before: was.rows.get(slot)?.points else never,
+      points_after: rated.points,
+      rises: Map.of(rated.lineup.players(), player => {
+        (player, rating_in(after, player) - rating_in(before, player))
+      }),
+    }
+  })
+}
+
+// A match is worth more when the winners' lead shrinks. So this is whoever moved the lead furthest
+// in the direction that it went, or the first of them.
+fn Later.carrier(self) -> Text {
+  moves = @lineup.winners.map(winner => (winner, @rises[winner]))
+    + @lineup.losers.map(loser => (loser, -@rises[loser]))
+  direction = moves.sum(move => move.1).sign()
+  moves.sorted_by(move => -direction * move.1)[0].0
+}
+
+// Works backward: a change reached someone in the last match that they came to with their old
+// rating.
+fn plain_chain(later: [Later], player: Str) -> List<(Slot, Text, Int, Int)> {
+  at = later.find_last_where(entry => entry.rises.get(player) == 0) else return []
+  (link, carrier) = (later[at], later[at].carrier())
+  plain_chain(later[..at], carrier) + [(link.slot, carrier, link.points_before, link.points_after)]
+}
+
 // Checks a trace against full replays of both histories, and returns its longest chain's size.
 fn check_trace(was: History, now: History, slot: Slot, edited: Lineup, ripple: Ripple) -> Int {
   found = Trace(edited, ripple, now)
@@ -20,10 +61,15 @@ fn check_trace(was: History, now: History, slot: Slot, edited: Lineup, ripple: R
     expect listed.all(effect => effect.before == before and effect.after == after)
   }
 
+  later = matches_after(was, now, slot)
+  expect found.replayed == later.count(entry => entry.rises.any((_, rise) => rise != 0))
+
   var longest = 0
   for effect in found.effects {
     var last_slot = slot, last_lineup = edited
     chain = found.chain(effect)
+    expect chain.map(link => (link.slot, link.carrier, link.points_before, link.points_after))
+      == plain_chain(later, effect.player)
     for link in chain {
       rated = now.rows.get(link.slot) else never
       expect link.slot > last_slot
@@ -64,4 +110,20 @@ test "a trace has just the changed ratings, each with an unbroken chain from the
   }
 
   expect longest >= 3  // Otherwise this would say little about chains.
+}
+
+// Who carried a change to Ann and Bo's win over Cy and Di, if their ratings rose by this much.
+fn carrier_for(rises: [Int; 4]) -> Text {
+  lineup = Lineup { winners: ["ann", "bo"], losers: ["cy", "di"] }
+  was = elo.rate(lineup, _ => 1500)
+  now = elo.rate(lineup, player => 1500 + rises[lineup.players().find(player) else never])
+  expect now.points != was.points
+  main_carrier(Replay { slot: (Moment.epoch(), ""), was, now })
+}
+
+test "a link follows whoever did most to change the points, and the first of any who tie" {
+  expect carrier_for([10, 30, -20, 0]) == "bo"
+  expect carrier_for([-10, -20, 30, 0]) == "cy"
+  expect carrier_for([50, -35, 45, 0]) == "cy"  // Ann's rating moved most, but the other way.
+  expect carrier_for([0, 20, -20, -20]) == "bo"
 }
