@@ -87,9 +87,11 @@ pub fn rate(lineup: Lineup, rating_of: fn(Text) -> Int) -> Rated {
 
 pub spec fn Rated.has_due_points(self) -> Bool {
   opaque
-  lead =
-    @lineup.winners.sum(winner => @brought(winner)) - @lineup.losers.sum(loser => @brought(loser))
-  @points == points_due(lead, @lineup.winners.size == 2)
+  @points == points_due(@lead(), @lineup.winners.size == 2)
+}
+
+pub spec fn Rated.lead(self) -> Int {
+  @lineup.winners.sum(winner => @brought(winner)) - @lineup.losers.sum(loser => @brought(loser))
 }
 
 pub fn Rated.gain(self, player: Str) -> Int {

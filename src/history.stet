@@ -67,8 +67,8 @@ spec fn History.is_right(self, slot: Slot, rated: Rated) -> Bool {
   }
 }
 
-// The history before and after the match at `start` was inserted or removed.
-pub spec data Rewrite { start: Slot, was: History, now: History }
+// The history before and after the match at `start` was inserted or removed. It's for claims.
+pub data Rewrite { start: Slot, was: History, now: History }
 
 // How far that moved a player's rating just before `end`, going by full replays of both.
 pub spec fn Rewrite.shift(self, player: Str, end: Slot?) -> Int {
@@ -138,7 +138,8 @@ fn History.latest_match(self, player: Str, end: Slot?) -> Slot? {
 pub data Replay { slot: Slot, was: Rated, now: Rated }
 
 // How far each player's rating is from what it was before an edit. It leaves out those at 0.
-pub type Shifts = Map<Text, Int>
+pub type Shifts = Map<Text, Shift>
+pub type Shift = Int where it != 0
 
 // What followed from an edit: the matches that were replayed, in order, and the shifts at the end.
 pub data Ripple { replays: List<Replay>, shifts: Shifts }

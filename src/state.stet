@@ -4,7 +4,7 @@ import unicode
 import server/saved_state { Tx }
 import server/store
 import ./elo { Lineup }
-import ./history { History, Slot }
+import ./history { History, Rewrite, Slot }
 import ./matches { Act, Answer, Games, Match, Reason, Report, Verdict, Voiding }
 import ./tracing { Trace }
 
@@ -133,12 +133,14 @@ pub fn State.void(edit self, edit tx: Tx, id: Str, reason: Reason) {
 
 fn State.revise(edit self, edit tx: Tx, match_id: Str, report: Report, cause: Cause) {
   slot: Slot = (report.played_at, match_id)
+  spec was = @history
   ripple = match cause {
     :confirmed => @history.insert(slot, report.lineup)
     :voided => @history.remove(slot)
   }
 
-  traced = Trace(report.lineup, ripple, @history)
+  spec rewrite = Rewrite { start: slot, was, now: @history }
+  traced = Trace(report.lineup, ripple, @history, proof_only(rewrite))
   @revisions.insert(tx.new_id(), Revision { match_id, cause, at: tx.now, traced })
 }
 

@@ -52,7 +52,7 @@ fn plain_chain(later: [Later], player: Str) -> List<(Slot, Text, Int, Int)> {
 
 // Checks a trace against full replays of both histories, and returns its longest chain's size.
 fn check_trace(was: History, now: History, slot: Slot, edited: Lineup, ripple: Ripple) -> Int {
-  found = Trace(edited, ripple, now)
+  found = Trace(edited, ripple, now, proof_only(Rewrite { start: slot, was, now }))
   (old_ratings, new_ratings) = (plain_ratings(was), plain_ratings(now))
   for player in players {
     (before, after) = (rating_in(old_ratings, player), rating_in(new_ratings, player))

@@ -1,7 +1,7 @@
 // Why replaying only the affected matches gives the ratings of a full replay.
 part of history
 
-spec fn History.plays_at(self, player: Str, slot: Slot) -> Bool {
+pub spec fn History.plays_at(self, player: Str, slot: Slot) -> Bool {
   @rows.row(slot) is some(rated) and rated.lineup.has(player)
 }
 
@@ -167,7 +167,7 @@ spec fn History.is_mended_through(self, done: Slot, shifts: Shifts, original: Hi
     }
 }
 
-spec fn History.gain_at(self, player: Str, slot: Slot) -> Int {
+pub spec fn History.gain_at(self, player: Str, slot: Slot) -> Int {
   if @rows.row(slot) is some(rated) { rated.lineup.share(player, rated.points) } else { 0 }
 }
 
@@ -328,4 +328,42 @@ proof fn changes_are_the_affected_matches(rewrite: Rewrite, replays: [Replay]) {
 
   prove every slot: Slot { affected.has(slot) == rewrite.affects(slot) }
   same_members_sorted(listed, affected, (a, b) => a < b)
+}
+
+// ## How a shift travels
+
+pub spec fn Rewrite.is_same_between(self, start: Slot, end: Slot?) -> Bool {
+  every slot: Slot {
+    if start < slot and is_before(slot, end) { @now.rows.row(slot) == @was.rows.row(slot) }
+  }
+}
+
+pub proof fn shift_starts_at_zero(rewrite: Rewrite, player: Text) {
+  require rewrite.is_sound()
+  claim rewrite.shift(player, rewrite.start) == 0
+
+  same_matches_rate_alike(rewrite.now, rewrite.was, rewrite.start)
+}
+
+pub proof fn shift_crosses_a_gap(rewrite: Rewrite, player: Str, start: Slot, end: Slot?) {
+  require rewrite.is_sound() and is_before(start, end) and rewrite.is_same_between(start, end)
+  decreases rewrite.now.position(end)
+  claim rewrite.shift(player, end)
+    == rewrite.shift(player, start)
+      + rewrite.now.gain_at(player, start)
+      - rewrite.was.gain_at(player, start)
+
+  last = if rewrite.now.last_before(end) is some(slot) and start < slot { slot } else { start }
+  rating_crosses_a_gap(rewrite.now, player, last, end)
+  rating_crosses_a_gap(rewrite.was, player, last, end)
+  if last != start { shift_crosses_a_gap(rewrite, player, start, last) }
+}
+
+proof fn rating_crosses_a_gap(history: History, player: Str, start: Slot, end: Slot?) {
+  require history.is_sound() and is_before(start, end) and history.is_empty_between(start, end)
+  claim history.true_rating(player, end)
+    == history.true_rating(player, start) + history.gain_at(player, start)
+
+  idle_rating_stays(history, player, start, end)
+  if history.rows.row(start) is some(rated) { right_points_are_true(history, start, rated) }
 }
