@@ -44,6 +44,13 @@ pub data RevisionIndexes { match_id: store.Index<Text>, player: store.Index<Text
 
 pub RevisionIndexes is store.Indexes<Text, Revision> {
   fn add_keys(edit self, _id: Text, revision: Revision) {
+    // Everyone whose rating changed can find it, and it's listed for nobody else.
+    claim every player: Text {
+      @player.has(player)
+        == ((old @player).has(player)
+          or revision.traced.effects.any(effect => effect.player == player))
+    }
+
     @match_id.add(revision.match_id)
     for effect in revision.traced.effects { @player.add(effect.player) }
   }
@@ -200,20 +207,26 @@ pub State is saved_state.Stored {
 
     tx.guard_rule("a new match or revision sorts after the earlier ones", ids_grow)
 
+    difference = Difference(before.history, after.history)
     history_follows = after.matches.all_changes(before.matches, (id, _, now) => {
       now is some(entry) and after.agrees_at((entry.report.played_at, id))
-    })
-      and after.history.rows.all_changes(before.history.rows, (slot, was, now) => {
-        was?.lineup == now?.lineup or after.agrees_at(slot)
-      })
+    }) and difference.edited.all(slot => after.agrees_at(slot))
 
     tx.guard_rule("the history has the confirmed matches, and no others", history_follows)
+
+    is_revised = after.has_revision_for(difference, before)
+    tx.guard_rule("an edit to the history has a true revision", is_revised)
 
     // Only the tests that break a rule on purpose skip this.
     if not tx.skips_proof {
       proved require if before.history.is_sound() { after.history.is_sound() }
       proved require if before.rates_just_confirmed_matches() {
         after.rates_just_confirmed_matches()
+      }
+
+      proved require after.leaves_a_trace(before)
+      proved require if before.history.is_sound() and before.rates_just_confirmed_matches() {
+        after.adds_only_a_true_revision(before, tx.now)
       }
     }
   }
@@ -224,6 +237,34 @@ fn is_answered_fairly(entry: Match, user_id: Str) -> Bool {
   answer = entry.answer else return false
   is_opponent = lineup.winners.has(user_id) != lineup.winners.has(reported.by)
   answer.act.by == user_id and lineup.has(user_id) and (answer.verdict is :rejected or is_opponent)
+}
+
+// What a change did to the history, going by its rows alone: the slots where a match came or went,
+// and the points that anyone gained or lost overall.
+data Difference { edited: List<Slot>, gains: Map<Text, Int> }
+
+// Two rules share this, since a second pass over the replayed rows would slow an edit by a tenth.
+fn Difference.new(before: History, after: History) -> Difference {
+  var edited = List<Slot>(), gains = Map<Text, Int>()
+  _ = after.rows.all_changes(before.rows, (slot, was, now) => {
+    if was?.lineup != now?.lineup {
+      edited.push(slot)
+    } else if was?.points == now?.points {
+      return true
+    }
+
+    if was is some(rated) { add_gains(edit gains, rated.lineup, -rated.points) }
+    if now is some(rated) { add_gains(edit gains, rated.lineup, rated.points) }
+    true
+  })
+
+  gains.retain((_, gain) => gain != 0)
+  Difference { edited, gains }
+}
+
+fn add_gains(edit gains: Map<Text, Int>, lineup: Lineup, points: Int) {
+  for winner in lineup.winners { gains.get_or_insert(winner, 0) += points }
+  for loser in lineup.losers { gains.get_or_insert(loser, 0) -= points }
 }
 
 // Whether the history has just what the matches call for in this slot.
@@ -237,6 +278,54 @@ fn State.agrees_at(self, slot: Slot) -> Bool {
   } else {
     rated is none
   }
+}
+
+// Whether a change left the history alone, or else edited one match and saved one revision, which
+// names that match and just the ratings that changed. With two edits, there'd be no telling which
+// had changed a rating, so each needs a change of its own.
+fn State.has_revision_for(self, difference: Difference, before: State) -> Bool {
+  var added = List<Revision>()
+  _ = @revisions.all_changes(before.revisions, (_, was, now) => {
+    if was is none and now is some(revision) { added.push(revision) }
+    true
+  })
+
+  Difference { edited, gains } = difference
+  if edited.is_empty() { return added.is_empty() and gains.is_empty() }
+  [slot] = edited else return false
+  [Revision { match_id, cause, traced, .. }] = added else return false
+  match_id == slot.1
+    and (cause is :confirmed) == @history.rows.has(slot)
+    and traced.effects.size == gains.size
+    and Map.of(traced.effects, effect => (effect.player, effect.after - effect.before)) == gains
+    and traced.effects.all(effect => effect.after == @history.rating(effect.player))
+}
+
+spec fn State.leaves_a_trace(self, before: State) -> Bool {
+  @history.rows.entries() == before.history.rows.entries() or any id: Text {
+    before.revisions.row(id) is none and @revisions.row(id) is not none
+  }
+}
+
+spec fn State.adds_only_a_true_revision(self, before: State, now: Moment) -> Bool {
+  every id: Text {
+    if before.revisions.row(id) is none and @revisions.row(id) is some(revision) {
+      @revisions.differs_only_at(before.revisions, id)
+        and revision.at == now
+        and revision.describes(before, self)
+    }
+  }
+}
+
+// Whether its match is the only one that began or ceased to count, and its trace is what followed.
+spec fn Revision.describes(self, before: State, after: State) -> Bool {
+  entry = after.matches.row(@match_id) else return false
+  start: Slot = (entry.report.played_at, @match_id)
+  rewrite = Rewrite { start, was: before.history, now: after.history }
+  (before.history.lineup_at(start) is none) == (@cause is :confirmed)
+    and (after.history.lineup_at(start) is none) == (@cause is :voided)
+    and rewrite.is_sound()
+    and @traced.explains(rewrite)
 }
 
 spec fn State.rates_just_confirmed_matches(self) -> Bool {

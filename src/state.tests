@@ -1,12 +1,16 @@
 // These tests break each rule in `State.rules` on purpose. The routes never do, so nothing else
 // would notice if a rule were weakened or removed.
 
-// Returns whether the rules let `user_id` make this edit to `before`.
-fn is_allowed(before: State, user_id: Str, make_edit: fn(edit State), role: Int = 0) -> Bool {
+// Returns the first rule that stops `user_id` from making this edit to `before`.
+fn broken_rule(before: State, user_id: Str, make_edit: fn(edit State), role: Int = 0) -> Text? {
   var after = copy before, tx = saved_state.fake_tx(user_id, Moment.epoch(), role)
   make_edit(edit after)
   saved_state.run_rules(before, after, edit tx)
-  tx.broken_rule is none
+  tx.broken_rule.map(rule => "{rule.text()}")
+}
+
+fn is_allowed(before: State, user_id: Str, make_edit: fn(edit State), role: Int = 0) -> Bool {
+  broken_rule(before, user_id, make_edit, role) is none
 }
 
 test "a player is never renamed or removed" {
@@ -74,9 +78,14 @@ fn force_answer(edit state: State, by: Str, verdict: Verdict) {
 
 const slot_of_match: Slot = (Moment.epoch(), "m")
 
+fn force_revise(edit state: State, cause: Cause) {
+  var tx = saved_state.fake_tx("", Moment.epoch())
+  state.revise(edit tx, "m", doubles(), cause)
+}
+
 fn force_confirm(edit state: State, by: Str) {
   force_answer(edit state, by, :confirmed)
-  _ = state.history.insert(slot_of_match, doubles().lineup)
+  force_revise(edit state, :confirmed)
 }
 
 test "a match is answered once, and only an opponent confirms it" {
@@ -94,13 +103,14 @@ test "a match is answered once, and only an opponent confirms it" {
 
 test "the history has the confirmed matches, and no others" {
   var before = with_pending_match()
-  expect not is_allowed(before, "cy", state => force_answer(edit state, "cy", :confirmed))
-  expect not is_allowed(before, "cy", state => {
+  rule = "the history has the confirmed matches, and no others"
+  expect broken_rule(before, "cy", state => force_answer(edit state, "cy", :confirmed)) == rule
+  expect broken_rule(before, "cy", state => {
     _ = state.history.insert(slot_of_match, doubles().lineup)
-  })
+  }) == rule
 
   force_confirm(edit before, "cy")
-  expect not is_allowed(before, "cy", state => { _ = state.history.remove(slot_of_match) })
+  expect broken_rule(before, "cy", state => { _ = state.history.remove(slot_of_match) }) == rule
 }
 
 fn set_voiding(edit state: State, voiding: Voiding?) {
@@ -144,4 +154,64 @@ test "a new revision sorts after the earlier ones" {
   confirm_under(edit before, "m", "2")
   expect is_allowed(before, "cy", state => confirm_under(edit state, "n", "3"))
   expect not is_allowed(before, "cy", state => confirm_under(edit state, "n", "1"))
+}
+
+const true_revision = "an edit to the history has a true revision"
+
+// Ed's later win over Cy already counts, so confirming the doubles changes his rating too.
+fn with_later_match() -> State {
+  var state = with_pending_match()
+  played_at = Moment.epoch() + 1h
+  lineup = Lineup { winners: ["ed"], losers: ["cy"] }
+  reported = Act { by: "ed", at: played_at }
+  state.matches.put("n", Match(Report { ..doubles(), lineup, played_at, reported }))
+  confirm_under(edit state, "n", "0")
+  state
+}
+
+// Confirms the doubles, and alters the revision before it's saved.
+fn rule_against(alter: fn(edit Revision)) -> Text? {
+  broken_rule(with_later_match(), "cy", state => {
+    confirm_under(edit state, "m", "1")
+    _ = state.revisions.update("1", alter)
+  })
+}
+
+test "a revision names the right match, and just the ratings that changed" {
+  expect rule_against(revision => { expect revision.traced.effects.size == 5 }) is none
+  expect rule_against(revision => { revision.match_id = "n" }) == true_revision
+  expect rule_against(revision => { revision.cause = :voided }) == true_revision
+  for at in 0..5 {
+    expect rule_against(revision => { _ = revision.traced.effects.remove(at) }) == true_revision
+    expect rule_against(revision => { revision.traced.effects[at].before += 1 }) == true_revision
+    expect rule_against(revision => { revision.traced.effects[at].after += 1 }) == true_revision
+  }
+
+  for (player, after) in [("flo", 1500), ("flo", 1501), ("ann", 1516)] {
+    extra = tracing.Effect { player, before: 1500, after, link: none }
+    expect rule_against(revision => revision.traced.effects.push(extra)) == true_revision
+  }
+}
+
+test "each edit to the history has one revision, and nothing else has any" {
+  var ladder = with_later_match()
+  expect broken_rule(ladder, "cy", state => {
+    confirm_under(edit state, "m", "1")
+    state.revisions.remove("1")
+  }) == true_revision
+
+  expect broken_rule(ladder, "cy", state => {
+    confirm_under(edit state, "m", "1")
+    state.revisions.insert("2", state.revisions.get("1") else never)
+  }) == true_revision
+
+  confirm_under(edit ladder, "m", "1")
+  expect broken_rule(ladder, "cy", state => {
+    state.revisions.insert("2", state.revisions.get("1") else never)
+  }) == true_revision
+
+  expect broken_rule(ladder, "ref", role: referee_role, make_edit: state => {
+    set_voiding(edit state, Voiding { referee_name: "ref", at: Moment.epoch(), reason: "a joke" })
+    _ = state.history.remove(slot_of_match)
+  }) == true_revision
 }
