@@ -6,8 +6,8 @@
 // - A match makes or destroys points. The claims in elo.stet rule that out.
 // - A match counts without an opponent's word, is altered, or is voided by a player. `State.rules`
 //   refuses those, whichever route tries.
-// - Someone is ranked with too few recent opponents, or left out with enough. See the claims in
-//   ranking.stet.
+// - Someone is ranked twice, out of place or with too few recent opponents, or is left out with
+//   enough. See the claims in ranking.stet and ranking_routes.stet.
 // - Matches played at the same moment are rated out of the order reported. Their ids order them,
 //   and `State.rules` refuses an id that sorts before an earlier one.
 // - A rating changes with no trace, or a false one. `State.rules` refuses an edit to the history

@@ -1,4 +1,6 @@
 // The ranking at any moment, worked out from the history as it's now known.
+part proofs/ranking
+
 import ./elo { Lineup, Rated }
 import ./history { History, Slot, rating_is_from_latest_match }
 
@@ -8,7 +10,7 @@ pub const window_days = 60
 pub data Standing { player: Text, rating: Int, opponents: Int }
 
 // The first slot that's later than `time`.
-fn slot_after(time: Moment) -> Slot {
+pub fn slot_after(time: Moment) -> Slot {
   // The last Moment of all has none, but that's in about the year 20,000.
   claim if time + 1us > time {
     every slot: Slot { (slot < result) == (slot.0 <= time) }
@@ -35,6 +37,25 @@ fn recent_matches(history: History, at: Moment) -> List<(Slot, Rated)> {
 
 spec fn is_recent(slot: Slot, at: Moment) -> Bool {
   slot_after(at - 24h * window_days) <= slot and slot < slot_after(at)
+}
+
+// How many different opponents a player met in the window that ends at `at`.
+pub spec fn opponent_count(history: History, player: Str, at: Moment) -> Int {
+  opaque
+  recent = history.rows.entries().filter(row => is_recent(row.0, at))
+  SpecSet.of(recent.flat_map(row => side_against(row.1.lineup, player))).size()
+}
+
+spec fn side_against(lineup: Lineup, player: Str) -> [Text] {
+  claim every other: Text { result.has(other) == are_opposed(lineup, player, other) }
+
+  Lineup { winners, losers } = lineup
+  if winners.has(player) { losers } else if losers.has(player) { winners } else { [] }
+}
+
+pub proof fn the_window_is_sixty_days(slot: Slot, at: Moment) {
+  require at + 1us > at
+  claim is_recent(slot, at) == (at - 24h * 60 < slot.0 <= at)
 }
 
 type Opponents = Map<Text, Set<Text>>
@@ -119,15 +140,14 @@ fn last_positions(matches: [(Slot, Rated)]) -> Map<Text, Size> {
 // Those of `players` who qualify, best first. Any who tie stay in the order that they were given.
 // It reads only the window's matches, so a past ranking costs no more than today's.
 pub fn standings(history: History, players: [Text], at: Moment) -> List<Standing> {
-  spec met = opponents_in(recent_matches(history, at))
   claim every standing in result {
     players.has(standing.player)
-      and met.get(standing.player)?.size == standing.opponents
+      and standing.opponents == opponent_count(history, standing.player, at)
       and standing.opponents >= min_opponents
   }
 
   claim every player in players {
-    if met.get(player) is some(others) and others.size >= min_opponents {
+    if opponent_count(history, player, at) >= min_opponents {
       result.any(standing => standing.player == player)
     }
   }
@@ -139,11 +159,28 @@ pub fn standings(history: History, players: [Text], at: Moment) -> List<Standing
   }
 
   claim every i in 1..result.size { result[i - 1].rating >= result[i].rating }
+  claim if players.all_distinct(player => player) {
+    every j in 0..result.size {
+      every i in 0..j {
+        result[i].player != result[j].player
+          and (result[i].rating > result[j].rating
+            or place_of(result[i], players) < place_of(result[j], players))
+      }
+    }
+  }
 
   recent = recent_matches(history, at)
   (opponents, positions) = (opponents_in(recent), last_positions(recent))
   var found = List<Standing>()
-  for player in players {
+  for done, player in players {
+    invariant if players.all_distinct(each => each) {
+      every j in 0..found.size {
+        place_of(found[j], players) < done
+          and every i in 0..j { place_of(found[i], players) < place_of(found[j], players) }
+      }
+    }
+
+    proof opponents_are_counted(history, at, recent, opponents, player)
     others = opponents.get(player) else continue
     if others.size < min_opponents { continue }
 
@@ -156,7 +193,14 @@ pub fn standings(history: History, players: [Text], at: Moment) -> List<Standing
   found
 }
 
+spec fn place_of(standing: Standing, players: [Text]) -> Int {
+  players.find(standing.player) else players.size
+}
+
 // Players who tie share a rank, as in 1, 2, 2, 4.
 pub fn rank_of(rating: Int, best_first: [Standing]) -> Int {
+  proved require every i in 1..best_first.size { best_first[i - 1].rating >= best_first[i].rating }
+  claim result == 1 + best_first.count(standing => standing.rating > rating)
+
   1 + best_first.partition_point(standing => standing.rating > rating)
 }
