@@ -174,6 +174,18 @@ pub State is saved_state.Stored {
       tx.keeps_rule("a report comes from one of its players, and never changes", reports_stay)
     proved require kept_reports
 
+    // The ranking only looks for those in `players`, which has no referees.
+    all_have_joined = after.matches.all_new_values(
+      before.matches,
+      entry => entry.report.lineup,
+      lineup => {
+        lineup.winners.all(id => players.has(id)) and lineup.losers.all(id => players.has(id))
+      },
+    )
+
+    kept_lineups = tx.keeps_rule("everyone in a match has joined as a player", all_have_joined)
+    proved require kept_lineups
+
     answers_are_fair = after.matches.all_changes(before.matches, (_, was, now) => {
       was?.answer == now?.answer
         or (was?.status() == :pending

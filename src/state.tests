@@ -31,22 +31,38 @@ fn doubles() -> Report {
   }
 }
 
-fn with_pending_match() -> State {
+fn with_players() -> State {
   var state = State {}
+  for name in ["ann", "bo", "cy", "di", "ed"] { state.add_player(name, name) }
+  state
+}
+
+fn with_pending_match() -> State {
+  var state = with_players()
   state.matches.put("m", Match(doubles()))
   state
 }
 
 test "a report comes from one of its players, and never changes" {
-  expect is_allowed(State {}, "ann", state => state.matches.put("m", Match(doubles())))
-  expect not is_allowed(State {}, "cy", state => state.matches.put("m", Match(doubles())))
+  expect is_allowed(with_players(), "ann", state => state.matches.put("m", Match(doubles())))
+  expect not is_allowed(with_players(), "cy", state => state.matches.put("m", Match(doubles())))
 
   hearsay = Report { ..doubles(), reported: Act { by: "ed", at: Moment.epoch() } }
-  expect not is_allowed(State {}, "ed", state => state.matches.put("m", Match { report: hearsay }))
+  expect not is_allowed(with_players(), "ed", state => state.matches.put("m", Match {
+    report: hearsay,
+  }))
 
   altered = Match(Report { ..doubles(), games: [(11, 0)] })
   expect not is_allowed(with_pending_match(), "ann", state => state.matches.put("m", altered))
   expect not is_allowed(with_pending_match(), "ann", state => state.matches.remove("m"))
+}
+
+test "everyone in a match has joined as a player" {
+  for (winner, loser) in [("ann", "ref"), ("ref", "ann")] {
+    entry = Match(Report { ..doubles(), lineup: Lineup { winners: [winner], losers: [loser] } })
+    expect broken_rule(with_players(), "ann", state => state.matches.put("m", entry))
+      == "everyone in a match has joined as a player"
+  }
 }
 
 test "a new match sorts after the earlier ones" {
