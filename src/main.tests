@@ -7,6 +7,7 @@ import server/scenarios {
   Reply, TestClient, anonymous, as_user, day, kill, move_clock, power_loss, send_sigterm, start,
   wait,
 }
+import ./plain_elo { Draw, Played, names, rating_in, ratings_after }
 
 with scenarios
 
@@ -256,7 +257,9 @@ test "a referee can't play, report or confirm" {
 
 type Club = Map<Text, TestClient>
 
-fn club_of(names: Str) -> Club { Map.of(names.words().list(), name => (name, sign_up(name))) }
+fn club_of(players: Str) -> Club {
+  Map.of(players.words().list(), name => (name, sign_up(name)))
+}
 
 // A winner reports the match, and a loser confirms it.
 fn play(club: Club, winners: Str, losers: Str, played_at: Str) -> Text {
@@ -387,7 +390,125 @@ test "a late result is traced to a player two matches away, and so is its void" 
     expect listed(path, "chain.0.carried_by") == ["bo", "bo"]
     expect listed(path, "chain.1.match_id") == [chain[1], chain[1]]
     expect listed(path, "chain.1.carried_by") == ["cy", "cy"]
+    expect numbers(path, "chain.1.points_before") == [18, 17]
     expect numbers(path, "chain.1.points_after") == [17, 18]
+    expect rows_of(path, "chain.1.winners.0 chain.1.losers.0") == ["cy di", "cy di"]
+  })
+}
+
+// ## A plain ladder
+
+type Date = Int where 1 <= it <= 3  // With so few, many matches tie.
+type Action = report(Date, Draw) | play(Date, Draw) | confirm(u8) | void(u8) | crash
+type Actions = List<Action> where it.size <= 24
+
+data Entry {
+  id: Text,
+  date: Date,
+  played: Played,
+  is_confirmed: Bool = false,
+  is_void: Bool = false,
+}
+
+// `changes` has each player's revisions, latest first, as the match, the cause and both ratings.
+data Ladder { entries: List<Entry> = [], changes: Map<Text, List<Text>> = Map() }
+
+fn Ladder.counted(self) -> List<Played> {
+  counted = @entries.filter(entry => entry.is_confirmed and not entry.is_void)
+  counted.sorted_by(entry => entry.date).map(entry => entry.played)
+}
+
+fn Ladder.revise(edit self, at: Int, cause: Str) {
+  was = ratings_after(@counted())
+  if cause == "voided" { @entries[at].is_void = true } else { @entries[at].is_confirmed = true }
+  now = ratings_after(@counted())
+  for name in names {
+    (before, after) = (rating_in(was, name), rating_in(now, name))
+    if before == after { continue }
+    @changes.get_or_insert(name, []).insert(0, "{@entries[at].id} {cause} {before} {after}")
+  }
+}
+
+fn everyone_in(played: Played) -> List<Text> { (played.winners + played.losers).sorted() }
+
+// Returns false if these players already have a match on that date.
+fn Ladder.report(edit self, club: Club, date: Date, played: Played) -> Bool {
+  body = result(played.winners.join(" "), played.losers.join(" "), february(date))
+  reply = club[played.winners[0]].post("/matches", body)
+  is_new = @entries.all(
+    entry => entry.is_void or entry.date != date or everyone_in(entry.played) != everyone_in(played)
+  )
+  expect reply.status() == if is_new { 201 } else { 409 }
+  if is_new {
+    @entries.push(Entry { id: reply.text_at("id"), date, played })
+  }
+
+  is_new
+}
+
+fn Ladder.confirm(edit self, club: Club, at: Int) {
+  entry = @entries[at]
+  is_pending = not entry.is_confirmed and not entry.is_void
+  expect confirm(club[entry.played.losers[0]], entry.id).status()
+    == if is_pending { 200 } else { 409 }
+  if is_pending { @revise(at, "confirmed") }
+}
+
+fn Ladder.void(edit self, referee: TestClient, at: Int) {
+  expect void(referee, @entries[at].id).status() == if @entries[at].is_void { 409 } else { 200 }
+  @revise(at, "voided")
+}
+
+// These fields of each item in a list, with spaces between them.
+fn rows_of(path: Str, fields: Str) -> List<Text> {
+  reply = get(path)
+  List.filled_by(reply.int_at("items.size"), i => {
+    fields.words().map(field => reply.json_at("items.{i}.{field}").replace(`"`, "")).join(" ")
+  })
+}
+
+fn Ladder.compare_with_server(self) {
+  (counted, rated) = (@counted(), ratings_after(@counted()))
+  expect ratings() == names.map(name => rating_in(rated, name))
+
+  var ranked = List<(Int, Text, Int)>()
+  for name in names {
+    expect rows_of("/players/{name}/revisions", "match_id cause before after")
+      == (@changes.get(name) else [])
+    opponents = names.count(other => counted.any(played => {
+      (played.winners.has(name) and played.losers.has(other))
+        or (played.losers.has(name) and played.winners.has(other))
+    }))
+
+    if opponents >= 3 { ranked.push((-rating_in(rated, name), name, opponents)) }
+  }
+
+  expect rows_of("/ranking", "rank name rating opponents").map(row => row.lower_ascii())
+    == ranked.sorted()
+      .map(row => "{1 + ranked.count(other => other.0 < row.0)} {row.1} {-row.0} {row.2}")
+}
+
+test "the ratings, the revisions and the ranking agree with a plain ladder" (actions: Actions) {
+  with_server(() => {
+    // Neither the order of joining nor a capital letter may decide a tie.
+    club: Club =
+      Map.of(["Flo", "cy", "Ed", "ann", "di", "Bo"], name => (name.lower_ascii(), sign_up(name)))
+    referee = log_in("ref")
+    var ladder = Ladder {}
+    for action in actions {
+      size = ladder.entries.size
+      match action {
+        :report(date, draw) => { _ = ladder.report(club, date, draw.played()) }
+        :play(date, draw) => if ladder.report(club, date, draw.played()) {
+          ladder.confirm(club, size)
+        }
+        :confirm(pick) => if size > 0 { ladder.confirm(club, pick % size) }
+        :void(pick) => if size > 0 { ladder.void(referee, pick % size) }
+        :crash => interrupt(:crash)
+      }
+    }
+
+    ladder.compare_with_server()
   })
 }
 

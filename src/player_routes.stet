@@ -15,6 +15,9 @@ pub fn add_routes(edit router: http.Router<Text>) {
 data PlayerView is Json { name: Text, rating: Int }
 
 fn view(state: State, id: Str) -> PlayerView {
+  claim result.name == state.players.row(id)?.name
+  claim if state.history.is_sound() { result.rating == state.history.true_rating(id, none) }
+
   PlayerView { name: state.name_of(id), rating: state.history.rating(id) }
 }
 
