@@ -221,6 +221,18 @@ test "each edit to the history has one revision, and nothing else has any" {
     state.revisions.insert("2", state.revisions.get("1") else never)
   }) == true_revision
 
+  // One revision can't stand for two matches, even if it has all of their effects.
+  rematch = Match(Report { ..doubles(), played_at: Moment.epoch() - 1h })
+  ladder.matches.put("o", rematch)
+  expect broken_rule(ladder, "cy", state => {
+    confirm_under(edit state, "o", "1")
+    confirm_under(edit state, "m", "2")
+    state.revisions.remove("2")
+    var both = state.revisions.get("1") else never
+    for edit effect in both.traced.effects { effect.after = state.history.rating(effect.player) }
+    state.revisions.put("1", both)
+  }) == true_revision
+
   confirm_under(edit ladder, "m", "1")
   expect broken_rule(ladder, "cy", state => {
     state.revisions.insert("2", state.revisions.get("1") else never)
