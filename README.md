@@ -60,12 +60,22 @@ Proved, taking the word of the libraries for storage and sign-in:
 - After any sequence of requests, the history has just the confirmed matches that aren't void, and the rating that's read from it, for any player and time, is what replaying them from the start in the order played would give.
 - A match moves whole points that sum to zero. It costs no winner anything, and changes nobody else's rating. A bigger surprise never earns less.
 - A report comes from one of its players, and is never altered. Only someone on the other side from its reporter confirms it. Only a referee voids it, and it stays void.
-- Of the players that it's given, the ranking has just those with enough recent opponents, at their replayed ratings, best first.
+- Everyone in a match has joined as a player.
+- Slotting a match in or taking it out replays just the later matches to which someone now brings a different rating, once each. It still looks at every later match to find them.
+- No route changes the history without saving one revision, which is never altered. The revision names that match and says whether it was confirmed or voided. It counts the replayed matches, and lists just the players whose current rating changed, once each, with their ratings before and after.
+- The chain that's worked out for each of those players is unbroken. Each link has its match's real points before and after, and follows the player who did most to change them. That player got the change at the link before, or at the confirmed or voided match, and kept it all the way.
+- The reply to `GET /ranking` has each player with enough different opponents in the 60 days up to its time, once, and nobody else. It has their replayed ratings and their counts of opponents, best first, with ties in order of name. Each rank is one more than the number of ranked players with a higher rating.
 
-The rules about reports, confirmations and voids, and about which matches are in the history, are also checked at every write.
+The proofs are about calls that return, so they don't show that a request succeeds. They start from an empty ladder, and nothing checks saved data again at startup.
+
+Checked at every write, which is refused if it breaks one:
+- A new match or revision sorts after all the earlier ones. That's what rates matches played at the same moment in the order reported. It isn't proved, and is tested across restarts, crashes and power cuts, with the clock set back.
+- The rules above about players, reports, confirmations and voids, and about which matches are in the history.
+- An edit to the history has one revision, with the right match, cause and ratings. Its chains and its count of replays aren't checked then.
 
 Only tested:
-- That the table of points is Elo's formula, for every lead of up to 2,000.
-- That just the affected matches are replayed, and that the revisions and their chains are right.
-- That the ranking is given every player once, and its rank numbers.
-- That fair requests succeed, and what the replies say, including with concurrent callers, crashes and a failing disk. test/season.py compares the built server with a separate full replay.
+- That the table of points is Elo's formula, for every lead of up to 2,000, and that "enough" opponents is 3.
+- That a report is saved as it was sent.
+- Finding a player by name, finding their history and revisions, and copying those and the chains into replies.
+- Whom a link follows when several players did as much.
+- That fair requests succeed, and the JSON of every reply, including with concurrent callers, crashes and a failing disk. src/main.tests compares the simulated server with a plain ladder, and test/season.py compares the built one with a separate full replay.

@@ -11,8 +11,8 @@
 // - Matches played at the same moment are rated out of the order reported. Their ids order them,
 //   and `State.rules` refuses an id that sorts before an earlier one.
 // - A rating changes with no trace, or a false one. `State.rules` refuses an edit to the history
-//   unless a revision names its match and the changed ratings. It also proves that of every route,
-//   along with tracing.stet's claims about the chains.
+//   unless a revision names its match and the changed ratings. That's also proved of every route,
+//   and so are the chains, by the claims in tracing.stet.
 // - An edit replays a match that it didn't affect. See the claims of `History.insert` and `remove`.
 
 import cores
