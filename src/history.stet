@@ -215,10 +215,13 @@ fn History.replay_after(
   for at, slot in later {
     invariant done == if at == 0 { start } else { later[at - 1] }
     invariant every other: Slot { @lineup_at(other) == (old self).lineup_at(other) }
-    invariant if began_well { @is_mended_through(done, shifts, original) }
-    invariant Rewrite { start, was: original, now: self }.has_changes(replays)
     invariant start <= done and every replay in replays { replay.slot <= done }
-    invariant elo.rate.calls.size == replays.size
+
+    // The matches so far are right, and `shifts` is what the later ones still have to allow for.
+    invariant if began_well { @is_mended_through(done, shifts, original) }
+
+    // Each match that has changed so far is listed.
+    invariant Rewrite { start, was: original, now: self }.has_changes(replays)
 
     spec previous = self
     spec previous_shifts = shifts

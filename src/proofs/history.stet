@@ -326,7 +326,6 @@ proof fn changes_are_the_affected_matches(rewrite: Rewrite, replays: [Replay]) {
     if rewrite.start < slot { a_match_changes_if_affected(rewrite, slot) }
   }
 
-  prove every slot: Slot { affected.has(slot) == rewrite.affects(slot) }
   same_members_sorted(listed, affected, (a, b) => a < b)
 }
 

@@ -67,8 +67,6 @@ proof fn change_crosses_a_gap(rewrite: Rewrite, player: Str, slot: Slot, end: Sl
   shift_crosses_a_gap(rewrite, player, slot, end)
   prove every other: Slot {
     if slot < other and is_before(other, end) { rewrite.shift(player, other) != 0 }
-  } by {
-    shift_crosses_a_gap(rewrite, player, slot, other)
   }
 }
 
