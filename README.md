@@ -75,7 +75,7 @@ Checked at every write, which is refused if it breaks one:
 
 Only tested:
 - That the table of points is Elo's formula, for every lead of up to 2,000, and that "enough" opponents is 3.
-- That a report is saved as it was sent.
+- That a report is saved as it was sent, and that a ranking with no `at` is for the present.
 - Finding a player by name, finding their history and revisions, and copying those and the chains into replies.
 - Whom a link follows when several players did as much.
 - That fair requests succeed, and the JSON of every reply, including with concurrent callers, crashes and a failing disk. src/main.tests compares the simulated server with a plain ladder, and test/season.py compares the built one with a separate full replay.
