@@ -154,4 +154,5 @@ def main():
             print(f"{seconds * 1000:6.0f} ms  {route}")
 
 
-main()
+if __name__ == "__main__":
+    main()
