@@ -43,15 +43,13 @@ fn sign_in(request: http.SignInRequest) -> auth.SignIn<Text> {
   members.identify_caller(request, database.members())
 }
 
-fn main() {
+fn main() { serve(http.Config { max_body: 65_536 }) }
+
+fn serve(limits: http.Config) {
   system.private_file_modes()  // so that this machine's other users can't read what it saves
   host = settings.host("HOST") else "127.0.0.1"
   port = settings.port("PORT") else 8080
-  http_config = http.Config {
-    max_body: 65_536,
-    logged_params: ["id"],
-    staff_role: state.referee_role,
-  }
+  http_config = http.Config { ..limits, logged_params: ["id"], staff_role: state.referee_role }
 
   // Check the settings first, since opening the data may upgrade it, and that can't be undone.
   http_config.validate(host)

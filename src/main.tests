@@ -1,5 +1,6 @@
 // These tests run the real server on a simulated network, disk and clock.
 import json
+import random
 import tasks
 import server/access_test { Customer }
 import server/request_search
@@ -11,9 +12,9 @@ import ./plain_elo { Draw, Played, names, rating_in, ratings_after }
 
 with scenarios
 
-fn with_server(scenario: fn()) {
-  scenarios.run(main, settings: ["REFEREE_NAME=ref", "REFEREE_PASSWORD=a long password"], scenario)
-}
+const referee_settings: [Str] = ["REFEREE_NAME=ref", "REFEREE_PASSWORD=a long password"]
+
+fn with_server(scenario: fn()) { scenarios.run(main, settings: referee_settings, scenario) }
 
 fn credentials(name: Str) -> Text {
   json.object().put("name", name).put("password", "a long password").finish()
@@ -509,6 +510,55 @@ test "the ratings, the revisions and the ranking agree with a plain ladder" (act
     }
 
     ladder.compare_with_server()
+  })
+}
+
+// ## A long history
+
+// The usual limits on a request, shrunk until a short history is as much for them as a long one.
+fn main_with_small_limits() -> u8 {
+  serve(http.Config { cpu: 5ms, memory: 300_000 }) catch _ { return 1 }
+  0
+}
+
+// Plays doubles between the plain ladder's players, a minute apart from 2 February.
+fn play_many(club: Club, count: Int) -> List<Played> {
+  var rng = random.new(1), order = copy names, matches = List<Played>()
+  for minute in 0..count {
+    if minute % 500 == 0 { wait(day) }  // for the daily quota
+    rng.shuffle(edit order)
+    played_at = Moment.from_seconds(1_801_526_400) + 1m * minute
+    _ = play(club, order[..2].join(" "), order[2..4].join(" "), "{played_at}")
+    matches.push(Played { winners: order[..2], losers: order[2..4] })
+  }
+
+  matches
+}
+
+fn expect_ranking_after(matches: [Played]) {
+  rated = ratings_after(matches)
+  expect numbers("/ranking", "rating") == names.map(name => rated[name]).sorted().reversed()
+}
+
+test "every route works on a history that's too long for an ordinary request to go through" {
+  set_time_limit(120s)
+  scenarios.run(main_with_small_limits, settings: referee_settings, () => {
+    club = club_of("gus {names.join(" ")}")
+    season = play_many(club, 1500)
+
+    // Gus never plays again, so the others can't win back what he takes, and the change lasts.
+    late = play(club, "gus", "ann", february(1))
+    expect_ranking_after([Played { winners: ["gus"], losers: ["ann"] }] + season)
+    expect void(log_in("ref"), late).status() == 200
+    expect_ranking_after(season)
+    expect numbers("/matches/{late}/revisions", "replayed").all(count => count > 1400)
+
+    for path in [
+      "/matches", "/matches?player=ann&status=pending", "/players", "/players/ann/history",
+      "/players/ann/revisions",
+    ] {
+      expect get(path).status() == 200
+    }
   })
 }
 
