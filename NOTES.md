@@ -16,6 +16,7 @@
 5. I'm in the ranking exactly when I've met enough different opponents recently.
 6. When a late or voided match changes my rating, I can see which one it was, and the matches that carried the change to me.
 7. Matches played at the same moment are rated in the order reported, whichever was confirmed first, even if the server restarted or its clock was set back in between.
+8. A long history doesn't stop a match from being confirmed or voided, or a ranking from being read, within the time and memory that README.md gives.
 
 ## Other rules
 - A result can be reported however late, but not for a time after the server's clock, or before year 1.

@@ -52,7 +52,7 @@ A `chain` is the later matches that carried a change to someone, in the order pl
 
 Everyone starts at 1500. Each winner gains, and each loser loses, 32 / (1 + 10^(lead / 400)) points, to the nearest whole one, where the lead is the winners' average rating less the losers'. The ranking has those who met at least 3 different opponents in the 60 days up to its time.
 
-With 600 players and 100,000 matches, the server took about 300 MB, a ranking under 0.1 s, and voiding the very first match about 0.5 s. That time grows with the history, and the store refuses a change that takes over about a second, saving none of it. So by our estimate, at about 200,000 matches it would refuse to void the oldest, or to slot one in before them.
+With 600 players and 100,000 matches, the server took about 300 MB, a ranking under 0.1 s, and voiding the very first match about 0.5 s. That time grows with the history, to about 5 s at 380,000 matches. Reads go on meanwhile, but other writes wait. Such a replay has to finish within 30 s, and needs a memory limit (`STET_MEMORY`, or else the machine's) of about four times what the server takes at startup. Otherwise it fails, and the match stays as it was.
 
 ## What's proved, and what's tested
 
@@ -78,4 +78,4 @@ Only tested:
 - That a report is saved as it was sent, and that a ranking with no `at` is for the present.
 - Finding a player by name, finding their history and revisions, and copying those and the chains into replies.
 - Whom a link follows when several players did as much.
-- That fair requests succeed, and the JSON of every reply, including with concurrent callers, crashes and a failing disk. src/main.tests compares the simulated server with a plain ladder, and test/season.py compares the built one with a separate full replay.
+- That fair requests succeed, and the JSON of every reply, including with concurrent callers, crashes and a failing disk. src/main.tests compares the simulated server with a plain ladder, and test/season.py compares the built one with a separate full replay. slow/long_history.py does that with 380,000 matches.

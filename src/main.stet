@@ -14,6 +14,8 @@
 //   unless a revision names its match and the changed ratings. That's also proved of every route,
 //   and so are the chains, by the claims in tracing.stet.
 // - An edit replays a match that it didn't affect. See the claims of `History.insert` and `remove`.
+// - A confirmation, a void or a ranking is refused because the history is long. Those routes have
+//   higher limits than the rest, which main.tests and slow/long_history.py try.
 
 import cores
 import settings
@@ -53,7 +55,10 @@ fn serve(limits: http.Config) {
 
   // Check the settings first, since opening the data may upgrade it, and that can't be undone.
   http_config.validate(host)
-  with saved_state.Store = database.open() {
+
+  // One change saves every match that it replayed, however many there are.
+  store_options = saved_state.Options { max_change_bytes: system.no_limit }
+  with saved_state.Store = database.open(store_options) {
     members.add_admin_from_env("REFEREE_NAME", "REFEREE_PASSWORD", database, state.referee_role)
     cores.each(config.core_count(port), _ => {
       http.serve(

@@ -1,6 +1,7 @@
 // Reporting matches, deciding whether they count, and reading them.
 import error
 import json { Json }
+import system
 import server/http { Anyone, Created, Request, Response, SignedIn, Staff }
 import server/verbs { Verbs }
 import ./elo { Lineup }
@@ -12,9 +13,14 @@ pub fn add_routes(edit router: http.Router<Text>) {
   router.read("GET /matches", list)
   router.read("GET /matches/:id", show)
   router.write("POST /matches", report)
-  router.write("POST /matches/:id/confirm", confirm)
   router.write("POST /matches/:id/reject", reject)
-  router.write("POST /matches/:id/void", void)
+
+  // These may replay the whole history in one change. So they can compute for as long as a request
+  // may last, and only the process's own limit bounds their memory.
+  router.with(http.Options { cpu: 30s, memory: system.no_limit }, group => {
+    group.write("POST /matches/:id/confirm", confirm)
+    group.write("POST /matches/:id/void", void)
+  })
 }
 
 data ActView is Json { by: Text, at: Moment }
