@@ -1,11 +1,15 @@
 # Notes
 
 ## Open questions
+- **Is one opponent's word enough in doubles?** We assumed so. But then anyone with two accounts can put one on each side, name two real players as their partners, and confirm the match. In a trial, 30 of those cost a player 201 points, and she couldn't reject them. Only a referee can undo them, one at a time. The alternatives are to wait for all four players, or to control who joins.
 - **How many opponents are "enough", and what is "recently"?** We chose 3 different opponents in 60 days.
 - **Do singles and doubles share a rating?** We assumed so: each player has one rating.
 - **Is a past ranking the one that was shown that day, or the corrected one?** We give the corrected one, so a late result or a void changes it.
-- **Should a result that nobody confirms ever count?** We assumed not, so a loser can keep a loss out of the ratings by ignoring it.
-- **Who may join?** Anyone who can reach the service. Nothing checks that they're at the college, or that they have only one account.
+- **Should a result that nobody confirms ever count?** We assumed not, so a loser can keep a loss out of the ratings by ignoring or rejecting it. The alternative is to let a referee confirm it.
+- **Who may join?** Anyone who can reach the service. Nothing checks that they're at the college, or that they have only one account, and nobody can be shut out. So a stranger can take a name that looks like a player's, or add about 120,000 matches for each hour of signing up, which slows every ranking and replay. The alternative is invitations, with a way for a referee to close an account.
+- **What if a referee leaves, or their password is stolen?** They stay a referee, even after another is added, and can void every match for good. The alternative is a way to remove a referee or change a password.
+- **Should there be a limit on how late a result can be?** We set none. So a mistyped year counts if it's confirmed, and each such result makes other writes wait while the history is replayed. The alternative is to need a referee beyond some age.
+- **Are two reports a few seconds apart the same match?** We assumed not. If each side reports it with its own time, and each confirms the other's, it counts twice. The alternative is to refuse the same players within some minutes.
 - **May a referee play?** Not with the referee's account, so that no account can void its own losses.
 
 ## Rules that must always hold

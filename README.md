@@ -7,7 +7,7 @@ An HTTP service that keeps Elo ratings for a table tennis ladder. Players report
     stet build
     REFEREE_NAME=ref REFEREE_PASSWORD='choose a long one' tmp/main
 
-It listens on `HOST` and `PORT` (127.0.0.1:8080), and keeps its data in the folder `DATA` (data/). The referee's account is made the first time that its name is given, so start with another name to add another referee.
+It listens on `HOST` and `PORT` (127.0.0.1:8080), and keeps its data in the folder `DATA` (data/). The referee's account is made the first time that its name is given, so start with another name to add another referee. If a player already has that name, the server logs a warning and adds nobody.
 
 In a second shell, Ann reports a win and Bo confirms it:
 
@@ -44,7 +44,7 @@ Then the referee voids it, and Ann asks why her rating changed:
 | `GET /players/:name/revisions` | anyone | Each confirmation or void that changed the rating, latest first, with its `chain` |
 | `GET /ranking` | anyone | The whole ranking, now or as in `?at=2027-01-04T00:00:00Z` |
 
-Other lists come in pages, as `{"items": […], "next": …}`. Pass `next` back as `from`, and set `limit` to as many as 200. A refusal has an `error` code and a `message`. To retry a write safely, send an `Idempotency-Key` header.
+Other lists come in pages, as `{"items": […], "next": …}`. Pass `next` back as `from`, and set `limit` to as many as 200. A refusal has an `error` code and a `message`. To retry a write safely, send an `Idempotency-Key` header. A repeated `POST /join` gets 409 `taken` even so, and you then log in.
 
 A `chain` is the later matches that carried a change to someone, in the order played. If Ann's late win lowers Bo, so that Bo's next win takes a point more from Cy, then Cy's chain has that match, with `"carried_by": "bo"`, `"points_before": 16` and `"points_after": 17`. It's empty if the change came straight from the confirmed or voided match.
 
@@ -74,8 +74,11 @@ Checked at every write, which is refused if it breaks one:
 - An edit to the history has one revision, with the right match, cause and ratings. Its chains and its count of replays aren't checked then.
 
 Only tested:
-- That the table of points is Elo's formula, for every lead of up to 2,000, and that "enough" opponents is 3.
-- That a report is saved as it was sent, and that a ranking with no `at` is for the present.
+- That the table of points is Elo's formula, for every lead of up to 2,000, that everyone starts at 1500, and that "enough" opponents is 3.
+- That a report is saved as it was sent, and that confirming, rejecting or voiding does just that, to the match that was named.
+- That joining never makes someone a referee.
+- That a report is refused if it repeats another, is in the future, has an impossible score or is over the daily limit.
+- That a ranking with no `at` is for the present.
 - Finding a player by name, finding their history and revisions, and copying those and the chains into replies.
 - Whom a link follows when several players did as much.
 - That fair requests succeed, and the JSON of every reply, including with concurrent callers, crashes and a failing disk. src/main.tests compares the simulated server with a plain ladder, and test/season.py compares the built one with a separate full replay. slow/long_history.py does that with 380,000 matches.
