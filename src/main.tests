@@ -153,6 +153,16 @@ test "a match counts once one of the reporter's opponents confirms it" {
   })
 }
 
+test "two accounts can't make a player lose a doubles match" {
+  with_server(() => {
+    [x, y, ann, _] = ["x", "y", "ann", "bo"].map(name => sign_up(name)) else never
+    id = report(x, "x bo", "y ann", february(1))
+    expect confirm(y, id).status() == 200
+    expect get("/players/ann").int_at("rating") == 1500
+    expect reject(ann, id).status() == 200
+  })
+}
+
 test "a rejected match never counts, and can be reported afresh" {
   with_server(() => {
     (ann, bo, cy) = (sign_up("ann"), sign_up("bo"), sign_up("cy"))
