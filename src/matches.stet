@@ -41,6 +41,11 @@ pub fn Match.status(self) -> Status {
   }
 }
 
+// In the order given.
+pub fn Match.confirmations(self) -> List<Act> {
+  if @answer is some(Answer { verdict: :confirmed, act }) { [act] } else { [] }
+}
+
 // A time zone can take a valid date below year 1, and clients might then fail to read any list that
 // had the match in it.
 const start_of_year_one = Moment.from_seconds(-62_135_596_800)

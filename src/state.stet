@@ -197,6 +197,19 @@ pub State is saved_state.Stored {
       tx.keeps_rule("a match is answered once, and only an opponent confirms it", answers_are_fair)
     proved require kept_answers
 
+    // A match that already counts is left alone, since one opponent's word used to be enough.
+    all_have_agreed = after.matches.all_changes(before.matches, (_, was, now) => {
+      if now is some(entry) and entry.status() is :confirmed {
+        was?.status() == :confirmed or is_agreed(entry)
+      } else {
+        true
+      }
+    })
+
+    kept_agreement =
+      tx.keeps_rule("a match counts only on the word of every loser and a winner", all_have_agreed)
+    proved require kept_agreement
+
     voids_are_final = after.matches.all_changes(before.matches, (_, was, now) => {
       was?.voiding == now?.voiding or (was?.voiding is none and tx.role >= referee_role)
     })
@@ -249,6 +262,12 @@ fn is_answered_fairly(entry: Match, user_id: Str) -> Bool {
   answer = entry.answer else return false
   is_opponent = lineup.winners.has(user_id) != lineup.winners.has(reported.by)
   answer.act.by == user_id and lineup.has(user_id) and (answer.verdict is :rejected or is_opponent)
+}
+
+fn is_agreed(entry: Match) -> Bool {
+  Report { lineup, reported, .. } = entry.report
+  agreed = [reported.by] + entry.confirmations().map(act => act.by)
+  lineup.losers.all(id => agreed.has(id)) and lineup.winners.any(id => agreed.has(id))
 }
 
 // What a change did to the history, going by its rows alone: the slots where a match came or went,
