@@ -1,7 +1,6 @@
 # Notes
 
 ## Open questions
-- **Is one opponent's word enough in doubles?** We assumed so. But then anyone with two accounts can put one on each side, name two real players as their partners, and confirm the match. In a trial, 30 of those cost a player 201 points, and she couldn't reject them. Only a referee can undo them, one at a time. The alternatives are to wait for all four players, or to control who joins.
 - **How many opponents are "enough", and what is "recently"?** We chose 3 different opponents in 60 days.
 - **Do singles and doubles share a rating?** We assumed so: each player has one rating.
 - **Is a past ranking the one that was shown that day, or the corrected one?** We give the corrected one, so a late result or a void changes it.
@@ -15,7 +14,7 @@
 ## Rules that must always hold
 1. My rating is the one I'd have if every confirmed match were replayed in the order played, however late it was reported.
 2. A match moves whole points, and the winners gain exactly what the losers lose. Winning never costs me points.
-3. A result counts only once someone on the other side from its reporter has confirmed it, and nobody can alter it afterward.
+3. A result counts once every loser, and at least one winner, has reported or confirmed it, and nobody can alter it afterward. So no match counts as my loss without my word, unless it already counted before this rule.
 4. Only a referee can void a match, and a voided match never counts again.
 5. I'm in the ranking exactly when I've met enough different opponents recently.
 6. When a late or voided match changes my rating, I can see which one it was, and the matches that carried the change to me.
@@ -27,7 +26,9 @@
 - The same players can have only one pending or confirmed match at one moment, so both sides reporting it doesn't count it twice. If they give different times, it's for them to reject one.
 - To correct a match, reject or void it and report it again. That makes a new match, which needs its own confirmation.
 - A match has 1 to 99 games, of 0 to 999 points a side. No game is drawn, and the winners win most of them. Games needn't be to 11, and the margin doesn't affect the points.
-- In doubles, one opponent's confirmation is enough, and a partner doesn't count as an opponent.
+- In doubles, a partner doesn't count as an opponent.
+- Confirming a pending match twice gets 409 `already_answered`. Once it's confirmed, rejected or voided, the code names that status instead. Whoever may not confirm it gets 403 either way.
+- A saved match that counted on one opponent's word keeps counting, and lists that one confirmation. Saved pending matches follow today's rule.
 - A side that's 720 or more points ahead gains nothing by winning, but has still met its opponents.
 - A ranking includes a match played at its very moment, and its opponents leave out one played exactly 60 days earlier. A ranking for a future time assumes that nobody plays again.
 - Players with the same rating share a rank, and are listed by name. Ratings don't decay, so someone who drops out of the ranking keeps theirs.

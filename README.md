@@ -1,6 +1,6 @@
 # Ratings With Late Results
 
-An HTTP service that keeps Elo ratings for a table tennis ladder. Players report singles and doubles, however late, an opponent confirms each one, and a referee can void it. The service slots the match into history or takes it out, replays the later matches that it affects, and records whose ratings changed, and through which matches.
+An HTTP service that keeps Elo ratings for a table tennis ladder. Players report singles and doubles, however late. A match counts once every loser and at least one winner has reported or confirmed it, and a referee can void it. The service slots the match into history or takes it out, replays the later matches that it affects, and records whose ratings changed, and through which matches.
 
 ## Running it
 
@@ -34,8 +34,8 @@ Then the referee voids it, and Ann asks why her rating changed:
 | `POST /join`, `POST /login` | anyone | Takes a `name` and a `password`, and returns a bearer `token` |
 | `POST /logout` | signed in | Ends that token |
 | `POST /matches` | one of its players | Reports a match. Each game has the match winners' points first |
-| `POST /matches/:id/confirm` | an opponent of its reporter | Makes a pending match count |
-| `POST /matches/:id/reject` | one of its players | Disputes or withdraws a pending match |
+| `POST /matches/:id/confirm` | its reporter's opponents, and a losing reporter's partner | Confirms a pending match, which counts if it now has the word of every loser and a winner |
+| `POST /matches/:id/reject` | one of its players | Disputes or withdraws a pending match, even after confirming it |
 | `POST /matches/:id/void` | a referee | Voids a pending or confirmed match, for a `reason` |
 | `GET /matches`, `GET /matches/:id` | anyone | Matches, latest report first. Filter by `player`, and by `status`: `pending`, `confirmed`, `rejected` or `voided` |
 | `GET /matches/:id/revisions` | anyone | For its confirmation and its void: how many matches were `replayed`, and whose ratings `changed` |
@@ -45,6 +45,8 @@ Then the referee voids it, and Ann asks why her rating changed:
 | `GET /ranking` | anyone | The whole ranking, now or as in `?at=2027-01-04T00:00:00Z` |
 
 Other lists come in pages, as `{"items": […], "next": …}`. Pass `next` back as `from`, and set `limit` to as many as 200. A refusal has an `error` code and a `message`. To retry a write safely, send an `Idempotency-Key` header. A repeated `POST /join` gets 409 `taken` even so, and you then log in.
+
+A match lists its `confirmations`, each with `by` and `at`, in the order given. They stay after a rejection or a void. `answered` is the confirmation that made it count, or the rejection.
 
 A `chain` is the later matches that carried a change to someone, in the order played. If Ann's late win lowers Bo, so that Bo's next win takes a point more from Cy, then Cy's chain has that match, with `"carried_by": "bo"`, `"points_before": 16` and `"points_after": 17`. It's empty if the change came straight from the confirmed or voided match.
 
@@ -59,7 +61,8 @@ With 600 players and 100,000 matches, the server took about 300 MB, a ranking un
 Proved, taking the word of the libraries for storage and sign-in:
 - After any sequence of requests, the history has just the confirmed matches that aren't void, and the rating that's read from it, for any player and time, is what replaying them from the start in the order played would give.
 - A match moves whole points that sum to zero. It costs no winner anything, and changes nobody else's rating. A bigger surprise never earns less.
-- A report comes from one of its players, and is never altered. Only someone on the other side from its reporter confirms it. Only a referee voids it, and it stays void.
+- A report comes from one of its players, and is never altered. Only a referee voids it, and it stays void.
+- A pending match begins to count just when every loser and a winner have reported or confirmed it. Each confirmation comes from the player whom it names, once, and is never altered or removed. None comes from the reporter, or from a winning reporter's partner.
 - Everyone in a match has joined as a player.
 - Slotting a match in or taking it out replays just the later matches to which someone now brings a different rating, once each. It still looks at every later match to find them.
 - No route changes the history without saving one revision, which is never altered. The revision names that match and says whether it was confirmed or voided. It counts the replayed matches, and lists just the players whose current rating changed, once each, with their ratings before and after.

@@ -4,8 +4,8 @@
 // - A rating differs from a full replay of the confirmed matches. history.stet proves that of each
 //   edit, and `State.rules` of every route.
 // - A match makes or destroys points. The claims in elo.stet rule that out.
-// - A match counts without an opponent's word, is altered, or is voided by a player. `State.rules`
-//   refuses those, whichever route tries.
+// - A match counts without the word of every loser and a winner, is altered, or is voided by a
+//   player. `State.rules` refuses those, whichever route tries.
 // - Someone is ranked twice, out of place or with too few recent opponents, or is left out with
 //   enough. See the claims in ranking.stet and ranking_routes.stet.
 // - Matches played at the same moment are rated out of the order reported. Their ids order them,

@@ -136,20 +136,60 @@ fn reject(by: TestClient, id: Str) -> Reply { by.post("/matches/{id}/reject", ""
 // Everyone's rating, in the order of their names.
 fn ratings() -> List<Int> { numbers("/players", "rating") }
 
-test "a match counts once one of the reporter's opponents confirms it" {
+fn refusal(reply: Reply) -> Text { "{reply.status()} {reply.text_at("error")}" }
+
+// The status of the match in a reply, and then who has confirmed it.
+fn progress(reply: Reply) -> Text {
+  expect reply.status() == 200
+  confirmers =
+    List.filled_by(reply.int_at("confirmations.size"), i => reply.text_at("confirmations.{i}.by"))
+  ([reply.text_at("status")] + confirmers).join(" ")
+}
+
+fn revision_count(id: Str) -> Int { get("/matches/{id}/revisions").int_at("items.size") }
+
+test "a winner's report counts once both losers confirm it" {
   with_server(() => {
     [ann, bo, cy, di, ed] = ["ann", "bo", "cy", "di", "ed"].map(name => sign_up(name)) else never
     id = report(ann, "ann bo", "cy di", february(1))
-    for other in [ann, bo, ed] { expect confirm(other, id).status() == 403 }
+    expect get("/matches/{id}").json_at("confirmations") == "[]"
+
+    early = confirm(cy, id)
+    expect progress(early) == "pending cy" and revision_count(id) == 0
+    expect not early.contains(`"answered"`) and not early.contains(`"points"`)
+    expect refusal(confirm(cy, id)) == "409 already_answered"
+    for winner in [ann, bo] { expect refusal(confirm(winner, id)) == "403 not_an_opponent" }
+    expect refusal(confirm(ed, id)) == "403 not_your_match"
     expect ratings() == [1500, 1500, 1500, 1500, 1500]
     expect listed("/matches?player=di&status=pending", "id") == [id]
 
+    start([])
     confirmed = confirm(di, id)
+    expect progress(confirmed) == "confirmed cy di" and revision_count(id) == 1
     expect confirmed.int_at("points") == 16 and confirmed.text_at("answered.by") == "di"
-    expect confirm(cy, id).status() == 409 and reject(cy, id).status() == 409
+    expect confirmed.json_at("confirmations.0") == early.json_at("confirmations.0")
+    expect confirmed.json_at("confirmations.1") == confirmed.json_at("answered")
+    expect refusal(confirm(cy, id)) == "409 already_confirmed" and reject(cy, id).status() == 409
     expect ratings() == [1516, 1516, 1484, 1484, 1500]
     expect listed("/matches?player=di&status=pending", "id").is_empty()
     expect listed("/matches?status=confirmed", "id") == [id]
+  })
+}
+
+test "a loser's report counts once their partner and a winner confirm it, in any order" {
+  with_server(() => {
+    [ann, bo, cy, di] = ["ann", "bo", "cy", "di"].map(name => sign_up(name)) else never
+    later = report(cy, "ann bo", "cy di", february(1))
+    expect refusal(confirm(cy, later)) == "403 not_an_opponent"
+    expect progress(confirm(ann, later)) == "pending ann"
+    expect progress(confirm(bo, later)) == "pending ann bo"
+    expect progress(confirm(di, later)) == "confirmed ann bo di"
+
+    earlier = report(cy, "ann bo", "cy di", "2027-02-01T11:00:00Z")
+    expect progress(confirm(di, earlier)) == "pending di"
+    expect progress(confirm(bo, earlier)) == "confirmed di bo"
+    expect refusal(confirm(ann, earlier)) == "409 already_confirmed"
+    expect numbers("/matches", "points") == [16, 15] and ratings() == [1531, 1531, 1469, 1469]
   })
 }
 
@@ -160,6 +200,25 @@ test "two accounts can't make a player lose a doubles match" {
     expect confirm(y, id).status() == 200
     expect get("/players/ann").int_at("rating") == 1500
     expect reject(ann, id).status() == 200
+  })
+}
+
+test "a match that some have confirmed can still be rejected or voided" {
+  with_server(() => {
+    [x, y, ann, _] = ["x", "y", "ann", "bo"].map(name => sign_up(name)) else never
+    for (name, player) in [("ann", ann), ("y", y)] {
+      id = report(x, "x bo", "y ann", february(1))
+      expect progress(confirm(y, id)) == "pending y"
+      rejected = reject(player, id)
+      expect progress(rejected) == "rejected y" and rejected.text_at("answered.by") == name
+    }
+
+    id = report(x, "x bo", "y ann", february(1))
+    expect progress(confirm(y, id)) == "pending y"
+    expect progress(void(log_in("ref"), id)) == "voided y"
+    for loser in [ann, y] { expect refusal(confirm(loser, id)) == "409 already_voided" }
+    expect ratings() == [1500, 1500, 1500, 1500]
+    expect listed("/matches", "id").map(match_id => revision_count(match_id)) == [0, 0, 0]
   })
 }
 
@@ -177,13 +236,27 @@ test "a rejected match never counts, and can be reported afresh" {
   })
 }
 
-test "when two opponents answer at once, only one answer counts" {
+test "when players confirm at once, each confirmation is kept once" {
   with_server(() => {
     [ann, _, cy, di] = ["ann", "bo", "cy", "di"].map(name => sign_up(name)) else never
     id = report(ann, "ann bo", "cy di", february(1))
+    losers = [cy, cy, di]
+    statuses = simulate(only: [], () => tasks.map_index(3, i => confirm(losers[i], id).status()))
+
+    expect statuses[..2].sorted() == [200, 409] and statuses[2] == 200
+    expect progress(get("/matches/{id}")) is "confirmed cy di" | "confirmed di cy"
+    expect ratings() == [1516, 1516, 1484, 1484] and revision_count(id) == 1
+  })
+}
+
+test "when several answers at once could each settle a match, only one counts" {
+  with_server(() => {
+    [ann, bo, cy, di] = ["ann", "bo", "cy", "di"].map(name => sign_up(name)) else never
+    id = report(cy, "ann bo", "cy di", february(1))
+    expect progress(confirm(di, id)) == "pending di"
     statuses = simulate(only: [], () => tasks.map_index(3, i => match i {
-      0 => confirm(cy, id).status()
-      1 => confirm(di, id).status()
+      0 => confirm(ann, id).status()
+      1 => confirm(bo, id).status()
       else => reject(di, id).status()
     }))
 
@@ -272,10 +345,10 @@ fn club_of(players: Str) -> Club {
   Map.of(players.words().list(), name => (name, sign_up(name)))
 }
 
-// A winner reports the match, and a loser confirms it.
+// A winner reports the match, and the losers confirm it.
 fn play(club: Club, winners: Str, losers: Str, played_at: Str) -> Text {
   id = report(club[winners.cut(' ').0], winners, losers, played_at)
-  expect confirm(club[losers.cut(' ').0], id).status() == 200
+  for loser in losers.words() { expect confirm(club[loser], id).status() == 200 }
   id
 }
 
@@ -460,8 +533,10 @@ fn Ladder.report(edit self, club: Club, date: Date, played: Played) -> Bool {
 fn Ladder.confirm(edit self, club: Club, at: Int) {
   entry = @entries[at]
   is_pending = not entry.is_confirmed and not entry.is_void
-  expect confirm(club[entry.played.losers[0]], entry.id).status()
-    == if is_pending { 200 } else { 409 }
+  for loser in entry.played.losers {
+    expect confirm(club[loser], entry.id).status() == if is_pending { 200 } else { 409 }
+  }
+
   if is_pending { @revise(at, "confirmed") }
 }
 

@@ -34,6 +34,7 @@ data MatchView is Json {
   games: Games,
   played_at: Moment,
   reported: ActView,
+  confirmations: List<ActView>,
   answered: ActView?,
   voided: VoidingView?,
   points: Int?,  // only while it counts
@@ -52,6 +53,7 @@ fn view(state: State, id: Str) -> MatchView {
     games,
     played_at,
     reported: act_view(state, reported),
+    confirmations: entry.confirmations().map(act => act_view(state, act)),
     answered: entry.answer.map(answer => act_view(state, answer.act)),
     voided: entry.voiding.map(voiding => {
       VoidingView { by: voiding.referee_name, at: voiding.at, reason: voiding.reason }

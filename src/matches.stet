@@ -28,7 +28,12 @@ pub type Reason = Text
 
 pub data Voiding { referee_name: Text, at: Moment, reason: Reason }
 
-pub data Match { report: Report, answer: Answer? = none, voiding: Voiding? = none }
+pub data Match {
+  report: Report,
+  answer: Answer? = none,  // the confirmation that made it count, or its rejection
+  voiding: Voiding? = none,
+  early_confirmations: List<Act> = [],  // those that weren't yet enough to make it count
+}
 
 pub type Status = pending | confirmed | rejected | voided
 
@@ -43,7 +48,8 @@ pub fn Match.status(self) -> Status {
 
 // In the order given.
 pub fn Match.confirmations(self) -> List<Act> {
-  if @answer is some(Answer { verdict: :confirmed, act }) { [act] } else { [] }
+  if @answer is some(Answer { verdict: :confirmed, act }) { return @early_confirmations + [act] }
+  @early_confirmations
 }
 
 // A time zone can take a valid date below year 1, and clients might then fail to read any list that
@@ -74,12 +80,34 @@ pub fn Match.add_answer(edit self, take answer: Answer) {
     fail error.forbidden("You didn't play in this match.", code: "not_your_match")
   }
 
-  if answer.verdict is :confirmed and not lineup.opponents(@report.reported.by).has(player) {
+  if answer.verdict is :confirmed and not @report.may_confirm(player) {
     fail error.forbidden("The other side has to confirm this match.", code: "not_an_opponent")
   }
 
   if @status() is not :pending { fail already(@status()) }
-  @answer = answer
+  if answer.verdict is :confirmed and @has_word_of(player) {
+    fail error.conflict("You've already confirmed this match.", code: "already_answered")
+  }
+
+  if answer.verdict is :rejected or @counts_with_word_of(player) {
+    @answer = answer
+  } else {
+    @early_confirmations.push(answer.act)
+  }
+}
+
+fn Report.may_confirm(self, player: Str) -> Bool {
+  @lineup.opponents(@reported.by).has(player)
+    or (@lineup.losers.has(player) and player != @reported.by)
+}
+
+fn Match.has_word_of(self, player: Str) -> Bool {
+  @report.reported.by == player or @early_confirmations.any(act => act.by == player)
+}
+
+fn Match.counts_with_word_of(self, player: Str) -> Bool {
+  @report.lineup.losers.all(loser => loser == player or @has_word_of(loser))
+    and @report.lineup.winners.any(winner => winner == player or @has_word_of(winner))
 }
 
 pub fn Match.void(edit self, take voiding: Voiding) {

@@ -122,7 +122,7 @@ pub fn State.add_answer(edit self, edit tx: Tx, id: Str, verdict: Verdict) {
   var entry = error.found(@matches.get(id))
   entry.add_answer(Answer { verdict, act: act_of(tx) })
   @matches.put(id, entry)
-  if verdict is :confirmed { @revise(edit tx, id, entry.report, :confirmed) }
+  if entry.status() is :confirmed { @revise(edit tx, id, entry.report, :confirmed) }
 }
 
 pub const referee_role = 1
@@ -190,24 +190,40 @@ pub State is saved_state.Stored {
       was?.answer == now?.answer
         or (was?.status() == :pending
           and now is some(entry)
-          and is_answered_fairly(entry, tx.user_id))
+          and entry.answer?.act.by == tx.user_id
+          and entry.report.lineup.has(tx.user_id))
     })
 
     kept_answers =
-      tx.keeps_rule("a match is answered once, and only an opponent confirms it", answers_are_fair)
+      tx.keeps_rule("a match is answered once, by one of its players", answers_are_fair)
     proved require kept_answers
+
+    confirmations_are_fair = after.matches.all_changes(before.matches, (_, was, now) => {
+      (was?.confirmations() else []) == (now?.confirmations() else [])
+        or (was is some(earlier)
+          and now is some(entry)
+          and may_confirm(earlier, tx.user_id)
+          and entry.confirmations() == earlier.confirmations() + [act_of(tx)])
+    })
+
+    kept_confirmations = tx.keeps_rule(
+      "a confirmation comes from a player who may give it, and stays",
+      confirmations_are_fair,
+    )
+    proved require kept_confirmations
 
     // A match that already counts is left alone, since one opponent's word used to be enough.
     all_have_agreed = after.matches.all_changes(before.matches, (_, was, now) => {
-      if now is some(entry) and entry.status() is :confirmed {
-        was?.status() == :confirmed or is_agreed(entry)
-      } else {
-        true
+      entry = now else return true
+      match entry.status() {
+        :pending => not is_agreed(entry)
+        :confirmed => was?.status() == :confirmed or is_agreed(entry)
+        :rejected | :voided => true
       }
     })
 
     kept_agreement =
-      tx.keeps_rule("a match counts only on the word of every loser and a winner", all_have_agreed)
+      tx.keeps_rule("a match counts once every loser and a winner have agreed", all_have_agreed)
     proved require kept_agreement
 
     voids_are_final = after.matches.all_changes(before.matches, (_, was, now) => {
@@ -257,11 +273,13 @@ pub State is saved_state.Stored {
   }
 }
 
-fn is_answered_fairly(entry: Match, user_id: Str) -> Bool {
+fn may_confirm(entry: Match, user_id: Str) -> Bool {
   Report { lineup, reported, .. } = entry.report
-  answer = entry.answer else return false
-  is_opponent = lineup.winners.has(user_id) != lineup.winners.has(reported.by)
-  answer.act.by == user_id and lineup.has(user_id) and (answer.verdict is :rejected or is_opponent)
+  entry.status() is :pending
+    and lineup.has(user_id)
+    and user_id != reported.by
+    and not (lineup.winners.has(user_id) and lineup.winners.has(reported.by))
+    and entry.confirmations().all(act => act.by != user_id)
 }
 
 fn is_agreed(entry: Match) -> Bool {
@@ -364,7 +382,7 @@ spec fn State.rates_just_confirmed_matches(self) -> Bool {
 }
 
 spec fn State.confirmed_at(self, slot: Slot) -> Lineup? {
-  Match { report, answer, voiding } = try @matches.row(slot.1)
+  Match { report, answer, voiding, .. } = try @matches.row(slot.1)
   counts = answer?.verdict == :confirmed and voiding is none
   if counts and report.played_at == slot.0 { report.lineup } else { none }
 }

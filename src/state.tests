@@ -37,11 +37,18 @@ fn with_players() -> State {
   state
 }
 
-fn with_pending_match() -> State {
+// Di has confirmed it, so it only needs Cy's word.
+fn awaiting_cy(take report: Report) -> Match {
+  Match { report, early_confirmations: [Act { by: "di", at: Moment.epoch() }] }
+}
+
+fn with_match(take entry: Match) -> State {
   var state = with_players()
-  state.matches.put("m", Match(doubles()))
+  state.matches.put("m", entry)
   state
 }
+
+fn with_pending_match() -> State { with_match(awaiting_cy(doubles())) }
 
 test "a report comes from one of its players, and never changes" {
   expect is_allowed(with_players(), "ann", state => state.matches.put("m", Match(doubles())))
@@ -52,7 +59,7 @@ test "a report comes from one of its players, and never changes" {
     report: hearsay,
   }))
 
-  altered = Match(Report { ..doubles(), games: [(11, 0)] })
+  altered = awaiting_cy(Report { ..doubles(), games: [(11, 0)] })
   expect not is_allowed(with_pending_match(), "ann", state => state.matches.put("m", altered))
   expect not is_allowed(with_pending_match(), "ann", state => state.matches.remove("m"))
 }
@@ -104,17 +111,61 @@ fn force_confirm(edit state: State, by: Str) {
   force_revise(edit state, :confirmed)
 }
 
-test "a match is answered once, and only an opponent confirms it" {
+test "a match is answered once, by one of its players" {
   var before = with_pending_match()
   for player in ["ann", "bo", "cy", "di", "ed"] {
     may_confirm = is_allowed(before, player, state => force_confirm(edit state, player))
     may_reject = is_allowed(before, player, state => force_answer(edit state, player, :rejected))
-    expect may_confirm == ["cy", "di"].has(player) and may_reject == (player != "ed")
+    expect may_confirm == (player == "cy") and may_reject == (player != "ed")
   }
 
   expect not is_allowed(before, "ann", state => force_confirm(edit state, "cy"))
+  expect not is_allowed(before, "ann", state => force_answer(edit state, "cy", :rejected))
   force_answer(edit before, "di", :rejected)
   expect not is_allowed(before, "cy", state => force_confirm(edit state, "cy"))
+}
+
+fn force_early_confirmation(edit state: State, by: Str) {
+  _ = state.matches.update("m", entry => {
+    entry.early_confirmations.push(Act { by, at: Moment.epoch() })
+  })
+}
+
+fn doubles_reported_by(by: Str) -> Report {
+  Report { ..doubles(), reported: Act { by, at: Moment.epoch() } }
+}
+
+test "a confirmation comes from a player who may give it, and stays" {
+  rule = "a confirmation comes from a player who may give it, and stays"
+  for (reporter, confirmers) in [("ann", "cy di"), ("cy", "ann bo di")] {
+    fresh = with_match(Match(doubles_reported_by(reporter)))
+    for player in ["ann", "bo", "cy", "di", "ed"] {
+      expect is_allowed(fresh, player, state => force_early_confirmation(edit state, player))
+        == confirmers.words().has(player)
+      expect broken_rule(fresh, reporter, state => force_early_confirmation(edit state, player))
+        == rule
+    }
+  }
+
+  expect broken_rule(with_players(), "ann", state => state.matches.put("m", awaiting_cy(doubles())))
+    == rule
+
+  var before = with_pending_match()
+  expect broken_rule(before, "di", state => force_early_confirmation(edit state, "di")) == rule
+  expect broken_rule(before, "di", state => state.matches.put("m", Match(doubles()))) == rule
+  force_answer(edit before, "di", :rejected)
+  expect broken_rule(before, "cy", state => force_early_confirmation(edit state, "cy")) == rule
+}
+
+test "a match counts once every loser and a winner have agreed" {
+  rule = "a match counts once every loser and a winner have agreed"
+  for (reporter, player) in [("ann", "cy"), ("ann", "di"), ("cy", "ann"), ("cy", "di")] {
+    fresh = with_match(Match(doubles_reported_by(reporter)))
+    expect broken_rule(fresh, player, state => force_confirm(edit state, player)) == rule
+  }
+
+  before = with_pending_match()
+  expect broken_rule(before, "cy", state => force_early_confirmation(edit state, "cy")) == rule
 }
 
 test "the history has the confirmed matches, and no others" {
@@ -166,7 +217,7 @@ fn confirm_under(edit state: State, match_id: Str, revision_id: Str) {
 
 test "a new revision sorts after the earlier ones" {
   var before = with_pending_match()
-  before.matches.put("n", Match(Report { ..doubles(), played_at: Moment.epoch() - 1h }))
+  before.matches.put("n", awaiting_cy(Report { ..doubles(), played_at: Moment.epoch() - 1h }))
   confirm_under(edit before, "m", "2")
   expect is_allowed(before, "cy", state => confirm_under(edit state, "n", "3"))
   expect not is_allowed(before, "cy", state => confirm_under(edit state, "n", "1"))
@@ -222,7 +273,7 @@ test "each edit to the history has one revision, and nothing else has any" {
   }) == true_revision
 
   // One revision can't stand for two matches, even if it has all of their effects.
-  rematch = Match(Report { ..doubles(), played_at: Moment.epoch() - 1h })
+  rematch = awaiting_cy(Report { ..doubles(), played_at: Moment.epoch() - 1h })
   ladder.matches.put("o", rematch)
   expect broken_rule(ladder, "cy", state => {
     confirm_under(edit state, "o", "1")

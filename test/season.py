@@ -72,7 +72,9 @@ def play(played_at, winners, losers, games=((11, 7), (9, 11), (11, 5))):
     reporter, opponent = sorted([winners[0], losers[0]], key=lambda name: reports[name])
     reports[reporter] += 1
     match_id = call("/matches", body, reporter)["id"]
-    call(f"/matches/{match_id}/confirm", {}, opponent)
+    # Every loser and one winner have to agree.
+    for name in [opponent, *losers[1:]]:
+        call(f"/matches/{match_id}/confirm", {}, name)
     counted[match_id] = (played_at, match_id, winners, losers)
     return match_id
 
