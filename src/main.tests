@@ -483,28 +483,40 @@ test "a late result is traced to a player two matches away, and so is its void" 
 // ## A plain ladder
 
 type Date = Int where 1 <= it <= 3  // With so few, many matches tie.
-type Action = report(Date, Draw) | play(Date, Draw) | confirm(u8) | void(u8) | crash
+type Seat = Int where 0 <= it <= 3  // a player's place in a match, with the winners first
+
+// A u8 picks one of the matches so far.
+type Action =
+  | report(Date, Draw, Seat)
+  | play(Date, Draw)
+  | confirm(u8, Seat)
+  | confirm_by_all(u8)
+  | reject(u8, Seat)
+  | void(u8)
+  | crash
+
 type Actions = List<Action> where it.size <= 24
 
 data Entry {
   id: Text,
   date: Date,
   played: Played,
-  is_confirmed: Bool = false,
-  is_void: Bool = false,
+  reporter: Text,
+  confirmers: List<Text> = [],
+  status: Text = "pending",
 }
 
 // `changes` has each player's revisions, latest first, as the match, the cause and both ratings.
 data Ladder { entries: List<Entry> = [], changes: Map<Text, List<Text>> = Map() }
 
 fn Ladder.counted(self) -> List<Played> {
-  counted = @entries.filter(entry => entry.is_confirmed and not entry.is_void)
+  counted = @entries.filter(entry => entry.status == "confirmed")
   counted.sorted_by(entry => entry.date).map(entry => entry.played)
 }
 
 fn Ladder.revise(edit self, at: Int, cause: Str) {
   was = ratings_after(@counted())
-  if cause == "voided" { @entries[at].is_void = true } else { @entries[at].is_confirmed = true }
+  @entries[at].status = cause
   now = ratings_after(@counted())
   for name in names {
     (before, after) = (rating_in(was, name), rating_in(now, name))
@@ -515,34 +527,65 @@ fn Ladder.revise(edit self, at: Int, cause: Str) {
 
 fn everyone_in(played: Played) -> List<Text> { (played.winners + played.losers).sorted() }
 
+fn player_at(played: Played, seat: Seat) -> Text {
+  players = played.winners + played.losers
+  players[seat % players.size]
+}
+
+fn Entry.is_closed(self) -> Bool { @status == "rejected" or @status == "voided" }
+
 // Returns false if these players already have a match on that date.
-fn Ladder.report(edit self, club: Club, date: Date, played: Played) -> Bool {
+fn Ladder.report(edit self, club: Club, date: Date, played: Played, seat: Seat) -> Bool {
   body = result(played.winners.join(" "), played.losers.join(" "), february(date))
-  reply = club[played.winners[0]].post("/matches", body)
-  is_new = @entries.all(
-    entry => entry.is_void or entry.date != date or everyone_in(entry.played) != everyone_in(played)
-  )
+  reporter = player_at(played, seat)
+  reply = club[reporter].post("/matches", body)
+  is_new = @entries.all(entry => {
+    entry.is_closed() or entry.date != date or everyone_in(entry.played) != everyone_in(played)
+  })
+
   expect reply.status() == if is_new { 201 } else { 409 }
   if is_new {
-    @entries.push(Entry { id: reply.text_at("id"), date, played })
+    @entries.push(Entry { id: reply.text_at("id"), date, played, reporter })
   }
 
   is_new
 }
 
-fn Ladder.confirm(edit self, club: Club, at: Int) {
-  entry = @entries[at]
-  is_pending = not entry.is_confirmed and not entry.is_void
-  for loser in entry.played.losers {
-    expect confirm(club[loser], entry.id).status() == if is_pending { 200 } else { 409 }
+fn Ladder.confirm(edit self, club: Club, at: Int, seat: Seat) {
+  Entry { id, played, reporter, confirmers, status, .. } = copy @entries[at]
+  player = player_at(played, seat)
+  reply = confirm(club[player], id)
+  if player == reporter or (played.winners.has(player) and played.winners.has(reporter)) {
+    expect refusal(reply) == "403 not_an_opponent"
+  } else if status != "pending" {
+    expect refusal(reply) == "409 already_{status}"
+  } else if confirmers.has(player) {
+    expect refusal(reply) == "409 already_answered"
+  } else {
+    expect reply.status() == 200
+    agreed = Set.of(confirmers + [reporter, player])
+    @entries[at].confirmers.push(player)
+    if agreed.has_all(Set.of(played.losers)) and agreed.has_any(Set.of(played.winners)) {
+      @revise(at, "confirmed")
+    }
   }
+}
 
-  if is_pending { @revise(at, "confirmed") }
+fn Ladder.confirm_by_all(edit self, club: Club, at: Int) {
+  for seat in 0..2 * @entries[at].played.winners.size { @confirm(club, at, seat) }
+}
+
+fn Ladder.reject(edit self, club: Club, at: Int, seat: Seat) {
+  Entry { id, played, status, .. } = @entries[at]
+  is_pending = status == "pending"
+  expect reject(club[player_at(played, seat)], id).status() == if is_pending { 200 } else { 409 }
+  if is_pending { @entries[at].status = "rejected" }
 }
 
 fn Ladder.void(edit self, referee: TestClient, at: Int) {
-  expect void(referee, @entries[at].id).status() == if @entries[at].is_void { 409 } else { 200 }
-  @revise(at, "voided")
+  is_closed = @entries[at].is_closed()
+  expect void(referee, @entries[at].id).status() == if is_closed { 409 } else { 200 }
+  if not is_closed { @revise(at, "voided") }
 }
 
 // These fields of each item in a list, with spaces between them.
@@ -556,6 +599,10 @@ fn rows_of(path: Str, fields: Str) -> List<Text> {
 fn Ladder.compare_with_server(self) {
   (counted, rated) = (@counted(), ratings_after(@counted()))
   expect ratings() == names.map(name => rating_in(rated, name))
+  for entry in @entries {
+    expect progress(get("/matches/{entry.id}")).lower_ascii()
+      == ([entry.status] + entry.confirmers).join(" ")
+  }
 
   var ranked = List<(Int, Text, Int)>()
   for name in names {
@@ -584,11 +631,13 @@ test "the ratings, the revisions and the ranking agree with a plain ladder" (act
     for action in actions {
       size = ladder.entries.size
       match action {
-        :report(date, draw) => { _ = ladder.report(club, date, draw.played()) }
-        :play(date, draw) => if ladder.report(club, date, draw.played()) {
-          ladder.confirm(club, size)
+        :report(date, draw, seat) => { _ = ladder.report(club, date, draw.played(), seat) }
+        :play(date, draw) => if ladder.report(club, date, draw.played(), 0) {
+          ladder.confirm_by_all(club, size)
         }
-        :confirm(pick) => if size > 0 { ladder.confirm(club, pick % size) }
+        :confirm(pick, seat) => if size > 0 { ladder.confirm(club, pick % size, seat) }
+        :confirm_by_all(pick) => if size > 0 { ladder.confirm_by_all(club, pick % size) }
+        :reject(pick, seat) => if size > 0 { ladder.reject(club, pick % size, seat) }
         :void(pick) => if size > 0 { ladder.void(referee, pick % size) }
         :crash => interrupt(:crash)
       }
