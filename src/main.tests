@@ -288,6 +288,19 @@ test "whatever fails, each confirmed match counts once, in the order played" {
   })
 }
 
+test "a match that each side reports a minute apart counts once" {
+  with_server(() => {
+    (cy, di) = (sign_up("cy"), sign_up("di"))
+    _ = report(cy, "cy", "di", "2027-01-04T18:30:00Z")
+    _ = di.post("/matches", result("cy", "di", "2027-01-04T18:31:00Z"))
+    for id in listed("/matches", "id") {
+      for player in [cy, di] { _ = confirm(player, id) }
+    }
+
+    expect ratings() == [1516, 1484]
+  })
+}
+
 // ## Voiding
 
 fn void(by: TestClient, id: Str) -> Reply {
