@@ -495,13 +495,17 @@ test "a late result is traced to a player two matches away, and so is its void" 
 
 // ## A plain ladder
 
-type Date = Int where 1 <= it <= 3  // With so few, many matches tie.
+// With so few times, many matches tie, or are just under or just 5 minutes apart.
+const delays = [0s, 1us, 1m, 5m, 10m, day, day + 5m - 1us, day * 2]
+type When = Int where 0 <= it < delays.size
+
 type Seat = Int where 0 <= it <= 3  // a player's place in a match, with the winners first
 
 // A u8 picks one of the matches so far.
 type Action =
-  | report(Date, Draw, Seat)
-  | play(Date, Draw)
+  | report(When, Draw, Seat)
+  | play(When, Draw)
+  | rematch(u8, When, Seat)
   | confirm(u8, Seat)
   | confirm_by_all(u8)
   | reject(u8, Seat)
@@ -512,7 +516,7 @@ type Actions = List<Action> where it.size <= 24
 
 data Entry {
   id: Text,
-  date: Date,
+  played_at: Moment,
   played: Played,
   reporter: Text,
   confirmers: List<Text> = [],
@@ -524,7 +528,7 @@ data Ladder { entries: List<Entry> = [], changes: Map<Text, List<Text>> = Map() 
 
 fn Ladder.counted(self) -> List<Played> {
   counted = @entries.filter(entry => entry.status == "confirmed")
-  counted.sorted_by(entry => entry.date).map(entry => entry.played)
+  counted.sorted_by(entry => entry.played_at).map(entry => entry.played)
 }
 
 fn Ladder.revise(edit self, at: Int, cause: Str) {
@@ -545,20 +549,30 @@ fn player_at(played: Played, seat: Seat) -> Text {
   players[seat % players.size]
 }
 
+// The same players, moved round by that many places.
+fn rotated(played: Played, places: Seat) -> Played {
+  side = played.winners.size
+  players = List.filled_by(2 * side, seat => player_at(played, (seat + places) % 4))
+  Played { winners: players[..side], losers: players[side..] }
+}
+
 fn Entry.is_closed(self) -> Bool { @status == "rejected" or @status == "voided" }
 
-// Returns false if these players already have a match on that date.
-fn Ladder.report(edit self, club: Club, date: Date, played: Played, seat: Seat) -> Bool {
-  body = result(played.winners.join(" "), played.losers.join(" "), february(date))
+// Returns false if these players already have a match at about that time.
+fn Ladder.report(edit self, club: Club, when: When, played: Played, seat: Seat) -> Bool {
+  played_at = Moment.from_seconds(1_801_483_200) + delays[when]  // from noon on 1 February
+  body = result(played.winners.join(" "), played.losers.join(" "), "{played_at}")
   reporter = player_at(played, seat)
   reply = club[reporter].post("/matches", body)
   is_new = @entries.all(entry => {
-    entry.is_closed() or entry.date != date or everyone_in(entry.played) != everyone_in(played)
+    entry.is_closed()
+      or max(entry.played_at - played_at, played_at - entry.played_at) >= 5m
+      or everyone_in(entry.played) != everyone_in(played)
   })
 
   expect reply.status() == if is_new { 201 } else { 409 }
   if is_new {
-    @entries.push(Entry { id: reply.text_at("id"), date, played, reporter })
+    @entries.push(Entry { id: reply.text_at("id"), played_at, played, reporter })
   }
 
   is_new
@@ -644,9 +658,12 @@ test "the ratings, the revisions and the ranking agree with a plain ladder" (act
     for action in actions {
       size = ladder.entries.size
       match action {
-        :report(date, draw, seat) => { _ = ladder.report(club, date, draw.played(), seat) }
-        :play(date, draw) => if ladder.report(club, date, draw.played(), 0) {
+        :report(when, draw, seat) => { _ = ladder.report(club, when, draw.played(), seat) }
+        :play(when, draw) => if ladder.report(club, when, draw.played(), 0) {
           ladder.confirm_by_all(club, size)
+        }
+        :rematch(pick, when, places) => if size > 0 {
+          _ = ladder.report(club, when, rotated(ladder.entries[pick % size].played, places), 0)
         }
         :confirm(pick, seat) => if size > 0 { ladder.confirm(club, pick % size, seat) }
         :confirm_by_all(pick) => if size > 0 { ladder.confirm_by_all(club, pick % size) }

@@ -21,7 +21,7 @@ pub data MatchIndexes {
   player: store.Index<Text>,
   status: store.Index<Text>,
   reporter: store.Index<(Text, Moment)>,
-  meeting: store.Index<(Moment, Text)>,  // when it was played, and everyone who played
+  meeting: store.Index<(Text, Moment)>,  // everyone who played, and when
 }
 
 pub MatchIndexes is store.Indexes<Text, Match> {
@@ -31,10 +31,13 @@ pub MatchIndexes is store.Indexes<Text, Match> {
     @reporter.add((reported.by, reported.at))
     @status.add(entry.status().name)
     if entry.status() is :pending | :confirmed {
-      @meeting.add_unique((played_at, lineup.players().sorted().join(" ")))
+      @meeting.add_unique((players_key(lineup), played_at))
     }
   }
 }
+
+// The same for the same players, on whichever sides.
+fn players_key(lineup: Lineup) -> Text { lineup.players().sorted().join(" ") }
 
 pub type Cause = confirmed | voided
 
@@ -85,6 +88,15 @@ pub fn State.name_of(self, player_id: Str) -> Text {
 }
 
 pub fn State.names_of(self, side: [Text]) -> List<Text> { side.map(id => @name_of(id)) }
+
+const min_gap_minutes = 5
+
+// Counts the pending and confirmed matches that this report could be of, including its own.
+fn State.count_matches_like(self, report: Report) -> Int {
+  (key, gap) = (players_key(report.lineup), 1m * min_gap_minutes)
+  meetings = @matches.all_by(it => it.meeting)
+  meetings.after((key, report.played_at - gap)).before((key, report.played_at + gap)).count()
+}
 
 const max_daily_reports = 200
 
@@ -185,6 +197,14 @@ pub State is saved_state.Stored {
 
     kept_lineups = tx.keeps_rule("everyone in a match has joined as a player", all_have_joined)
     proved require kept_lineups
+
+    // Only new matches are tested, since closer pairs used to be allowed.
+    none_repeat = after.matches.all_changes(before.matches, (_, was, now) => match (was, now) {
+      (none, some(new)) => after.count_matches_like(new.report) <= 1
+      _ => true
+    })
+
+    tx.guard_rule("a new match doesn't repeat a pending or confirmed one", none_repeat)
 
     answers_are_fair = after.matches.all_changes(before.matches, (_, was, now) => {
       was?.answer == now?.answer

@@ -72,6 +72,16 @@ test "everyone in a match has joined as a player" {
   }
 }
 
+test "a new match doesn't repeat a pending or confirmed one" {
+  lineup = Lineup { winners: ["di", "ann"], losers: ["cy", "bo"] }
+  for (gap, is_repeat) in [(1us, true), (5m - 1us, true), (5m, false)] {
+    rematch = Match(Report { ..doubles(), lineup, played_at: Moment.epoch() - gap })
+    rule = broken_rule(with_pending_match(), "ann", state => state.matches.put("n", rematch))
+    expect rule
+      == if is_repeat { "a new match doesn't repeat a pending or confirmed one" } else { none }
+  }
+}
+
 test "a new match sorts after the earlier ones" {
   before = with_pending_match()
   other = Match(Report { ..doubles(), played_at: Moment.epoch() - 1h })
