@@ -8,7 +8,6 @@
 - **Who may join?** Anyone who can reach the service. Nothing checks that they're at the college, or that they have only one account, and nobody can be shut out. So a stranger can take a name that looks like a player's, or add about 120,000 matches for each hour of signing up, which slows every ranking and replay. The alternative is invitations, with a way for a referee to close an account.
 - **What if a referee leaves, or their password is stolen?** They stay a referee, even after another is added, and can void every match for good. The alternative is a way to remove a referee or change a password.
 - **Should there be a limit on how late a result can be?** We set none. So a mistyped year counts if it's confirmed, and each such result makes other writes wait while the history is replayed. The alternative is to need a referee beyond some age.
-- **Are two reports a few seconds apart the same match?** We assumed not. If each side reports it with its own time, and each confirms the other's, it counts twice. The alternative is to refuse the same players within some minutes.
 - **May a referee play?** Not with the referee's account, so that no account can void its own losses.
 
 ## Rules that must always hold
@@ -20,10 +19,12 @@
 6. When a late or voided match changes my rating, I can see which one it was, and the matches that carried the change to me.
 7. Matches played at the same moment are rated in the order reported, whichever was confirmed first, even if the server restarted or its clock was set back in between.
 8. A long history doesn't stop a match from being confirmed or voided, or a ranking from being read, within the time and memory that README.md gives.
+9. A match that both sides report counts once, if their times are less than 5 minutes apart.
 
 ## Other rules
 - A result can be reported however late, but not for a time after the server's clock, or before year 1.
-- The same players can have only one pending or confirmed match at one moment, so both sides reporting it doesn't count it twice. If they give different times, it's for them to reject one.
+- A pending or confirmed pair of matches that was saved less than 5 minutes apart stays, and each can still be confirmed, rejected or voided.
+- A report only repeats a match with exactly the same players, so someone can have two matches at once with different ones.
 - To correct a match, reject or void it and report it again. That makes a new match, which needs its own confirmation.
 - A match has 1 to 99 games, of 0 to 999 points a side. No game is drawn, and the winners win most of them. Games needn't be to 11, and the margin doesn't affect the points.
 - In doubles, a partner doesn't count as an opponent.

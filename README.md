@@ -46,6 +46,8 @@ Then the referee voids it, and Ann asks why her rating changed:
 
 Other lists come in pages, as `{"items": […], "next": …}`. Pass `next` back as `from`, and set `limit` to as many as 200. A refusal has an `error` code and a `message`. To retry a write safely, send an `Idempotency-Key` header. A repeated `POST /join` gets 409 `taken` even so, and you then log in.
 
+A report gets 409 `already_reported` if the same players, on whichever sides, have a pending or confirmed match that was played less than 5 minutes before or after it. Duplicates that are further apart are for the players to reject.
+
 A match lists its `confirmations`, each with `by` and `at`, in the order given. They stay after a rejection or a void. `answered` is the confirmation that made it count, or the rejection.
 
 A `chain` is the later matches that carried a change to someone, in the order played. If Ann's late win lowers Bo, so that Bo's next win takes a point more from Cy, then Cy's chain has that match, with `"carried_by": "bo"`, `"points_before": 16` and `"points_after": 17`. It's empty if the change came straight from the confirmed or voided match.
@@ -73,6 +75,7 @@ The proofs are about calls that return, so they don't show that a request succee
 
 Checked at every write, which is refused if it breaks one:
 - A new match or revision sorts after all the earlier ones. That's what rates matches played at the same moment in the order reported. It isn't proved, and is tested across restarts, crashes and power cuts, with the clock set back.
+- A new match isn't less than 5 minutes from a pending or confirmed one of the same players. It isn't proved, and the search for those is only tested.
 - The rules above about players, reports, confirmations and voids, and about which matches are in the history.
 - An edit to the history has one revision, with the right match, cause and ratings. Its chains and its count of replays aren't checked then.
 

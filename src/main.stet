@@ -6,6 +6,8 @@
 // - A match makes or destroys points. The claims in elo.stet rule that out.
 // - A match counts without the word of every loser and a winner, is altered, or is voided by a
 //   player. `State.rules` refuses those, whichever route tries.
+// - One match counts twice. `State.rules` refuses a new one if its players already have a pending
+//   or confirmed match less than 5 minutes from it.
 // - Someone is ranked twice, out of place or with too few recent opponents, or is left out with
 //   enough. See the claims in ranking.stet and ranking_routes.stet.
 // - Matches played at the same moment are rated out of the order reported. Their ids order them,

@@ -117,9 +117,10 @@ test "a report that can't be right is refused" {
 }
 
 test "when both sides report the same match at once, it's entered once" {
+  other_time = each("2027-02-01T17:30:00+05:30", "2027-02-01T12:01:00Z")
   with_server(() => {
     clients = [sign_up("ann"), sign_up("bo")]
-    bodies = [result("ann", "bo", february(1)), result("bo", "ann", "2027-02-01T17:30:00+05:30")]
+    bodies = [result("ann", "bo", february(1)), result("bo", "ann", other_time)]
     statuses = simulate(
       only: [],
       () => tasks.map_index(2, i => clients[i].post("/matches", bodies[i]).status()),
@@ -298,6 +299,25 @@ test "a match that each side reports a minute apart counts once" {
     }
 
     expect ratings() == [1516, 1484]
+  })
+}
+
+test "the same players can't have two matches less than 5 minutes apart" {
+  with_server(() => {
+    (cy, di, _) = (sign_up("cy"), sign_up("di"), sign_up("ann"))
+    first = report(cy, "cy", "di", "2027-01-04T18:30:00Z")
+    for time in ["18:31:00", "18:25:01", "18:34:59", "18:25:00.000001", "18:34:59.999999"] {
+      for (winner, loser) in [("cy", "di"), ("di", "cy")] {
+        repeat = di.post("/matches", result(winner, loser, "2027-01-04T{time}Z"))
+        expect refusal(repeat) == "409 already_reported"
+      }
+    }
+
+    expect di.post("/matches", result("di", "cy", "2027-01-04T18:25:00Z")).status() == 201
+    expect cy.post("/matches", result("cy", "ann", "2027-01-04T18:31:00Z")).status() == 201
+    expect reject(di, first).status() == 200
+    expect di.post("/matches", result("di", "cy", "2027-01-04T18:31:00Z")).status() == 201
+    expect di.post("/matches", result("di", "cy", "2027-01-04T18:36:00Z")).status() == 201
   })
 }
 
@@ -685,13 +705,13 @@ fn main_with_small_limits() -> u8 {
   0
 }
 
-// Plays doubles between the plain ladder's players, a minute apart from 2 February.
+// Plays doubles between the plain ladder's players, five minutes apart from 2 February.
 fn play_many(club: Club, count: Int) -> List<Played> {
   var rng = random.new(1), order = copy names, matches = List<Played>()
-  for minute in 0..count {
-    if minute % 500 == 0 { wait(day) }  // for the daily quota
+  for number in 0..count {
+    if number % 500 == 0 { wait(day) }  // for the daily quota
     rng.shuffle(edit order)
-    played_at = Moment.from_seconds(1_801_526_400) + 1m * minute
+    played_at = Moment.from_seconds(1_801_526_400) + 5m * number
     _ = play(club, order[..2].join(" "), order[2..4].join(" "), "{played_at}")
     matches.push(Played { winners: order[..2], losers: order[2..4] })
   }

@@ -91,7 +91,7 @@ pub fn State.names_of(self, side: [Text]) -> List<Text> { side.map(id => @name_o
 
 const min_gap_minutes = 5
 
-// Counts the pending and confirmed matches that this report could be of, including its own.
+// Counts the pending and confirmed matches that the same players played at about the same time.
 fn State.count_matches_like(self, report: Report) -> Int {
   (key, gap) = (players_key(report.lineup), 1m * min_gap_minutes)
   meetings = @matches.all_by(it => it.meeting)
@@ -118,14 +118,14 @@ pub fn State.add_report(
     )
   }
 
-  id = tx.new_id()
-  if @matches.has_conflict(id, entry) {
+  if @count_matches_like(entry.report) > 0 {
     fail error.conflict(
-      "These players already have a match at that time.",
+      "These players already have a match less than {min_gap_minutes} minutes from that time.",
       code: "already_reported",
     )
   }
 
+  id = tx.new_id()
   @matches.insert(id, entry)
   id
 }

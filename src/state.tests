@@ -91,8 +91,9 @@ test "a new match sorts after the earlier ones" {
 
 fn report_at(edit state: State, player: Str, second: Int) {
   now = Moment.from_seconds(second)
+  played_at = Moment.epoch() - 1h * second
   var tx = saved_state.fake_tx(player, now)
-  _ = state.add_report(edit tx, doubles().lineup, doubles().games, now)
+  _ = state.add_report(edit tx, doubles().lineup, doubles().games, played_at)
 }
 
 test "a player can report 200 matches in 24 hours" {

@@ -25,6 +25,7 @@ per_thread = threading.local()
 slowest = defaultdict(float)
 reports = defaultdict(int)
 tokens = {}
+drawn = defaultdict(list)  # when each group of players has met
 counted = {}  # the confirmed matches, by id
 
 
@@ -61,7 +62,12 @@ def sign_in(path, name):
 
 def draw(played_at):
     side = random.choice([1, 1, 2])
-    players = random.sample(NAMES, 2 * side)
+    while True:
+        players = random.sample(NAMES, 2 * side)
+        times = drawn[frozenset(players)]
+        if all(abs(played_at - other) >= timedelta(minutes=5) for other in times):
+            break
+    times.append(played_at)
     sides = sorted([players[:side], players[side:]], reverse=random.random() < 0.3)
     return played_at, *sides
 
