@@ -87,4 +87,5 @@ Only tested:
 - That a ranking with no `at` is for the present.
 - Finding a player by name, finding their history and revisions, and copying those and the chains into replies.
 - Whom a link follows when several players did as much.
+- That data from before today's rules on confirmations and repeats opens, with the same ratings. test/upgrade.py tries one sample.
 - That fair requests succeed, and the JSON of every reply, including with concurrent callers, crashes and a failing disk. src/main.tests compares the simulated server with a plain ladder, and test/season.py compares the built one with a separate full replay. slow/long_history.py does that with 380,000 matches.
