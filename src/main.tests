@@ -370,6 +370,31 @@ test "a referee can't play, report or confirm" {
   })
 }
 
+// ## Retiring a referee
+
+fn try_login(name: Str) -> Reply { anonymous().post("/login", credentials(name)) }
+
+test "a retired referee stays out, and their voids stand" {
+  with_server(() => {
+    (ann, _, referee) = (sign_up("ann"), sign_up("bo"), log_in("ref"))
+    (first, second) = (report(ann, "ann", "bo", february(1)), report(ann, "ann", "bo", february(2)))
+    expect void(referee, first).status() == 200
+
+    start(["RETIRE_REFEREE=REF", "REFEREE_NAME=ref2"])
+    expect void(referee, second).status() == 401
+    expect refusal(try_login("ref")) == "403 shut_out"
+    expect void(log_in("ref2"), second).status() == 200
+    expect listed("/matches", "voided.by") == ["ref2", "ref"]
+
+    start(["RETIRE_REFEREE=", "REFEREE_NAME=ref"])
+    expect refusal(try_login("ref")) == "403 shut_out"
+    expect refusal(anonymous().post("/join", credentials("ref"))) == "409 taken"
+
+    start(["RETIRE_REFEREE=ann"])
+    expect ann.post("/matches", result("ann", "bo", february(3))).status() == 201
+  })
+}
+
 // ## Histories
 
 type Club = Map<Text, TestClient>
