@@ -7,3 +7,6 @@ limits src/main.stet
   // `including` lets an operator link a subfolder to another disk, which they name in MORE_DATA.
   may edit ($DATA or data) including $MORE_DATA
   nobody may use saved_state.Tx.skip_proof
+  // A retired referee stays shut out, and their name stays taken.
+  nobody may use members.enable, members.remove_account, members.delete_account
+  nobody may use members.set_name, members.change_name

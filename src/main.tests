@@ -5,8 +5,8 @@ import tasks
 import server/access_test { Customer }
 import server/request_search
 import server/scenarios {
-  Reply, TestClient, anonymous, as_user, day, kill, move_clock, power_loss, send_sigterm, start,
-  wait,
+  Reply, TestClient, anonymous, as_user, checkpoint, day, kill, move_clock, power_loss,
+  send_sigterm, start, wait,
 }
 import ./plain_elo { Draw, Played, names, rating_in, ratings_after }
 
@@ -392,6 +392,81 @@ test "a retired referee stays out, and their voids stand" {
 
     start(["RETIRE_REFEREE=ann"])
     expect ann.post("/matches", result("ann", "bo", february(3))).status() == 201
+  })
+}
+
+// Each name, and the same in another case. Ann is a player.
+const spellings: List<(Text, Text)> = [
+  ("ref", "REF"),
+  ("Kim@college.example", "kim@COLLEGE.example"),
+  ("Zoé", "ZOÉ"),
+  ("ann", "Ann"),
+]
+
+type Person = Int where 0 <= it < spellings.size
+data Restart { after: Interruption, added: Person?, retired: Person? }
+type Restarts = List<Restart> where it.size <= 6
+
+// What each kind of person gets for logging in, and for voiding a match that doesn't exist.
+table Standing | login: Int | void: Int {
+  nobody       | 401        | 401
+  player       | 200        | 403
+  referee      | 200        | 404
+  retired      | 403        | 401
+}
+
+test "whatever a start names, just the retired referees are shut out" (restarts: Restarts) {
+  with_server(() => {
+    var standings: List<Standing> = [:referee, :nobody, :nobody, :player]
+    var clients: List<TestClient> = [log_in("ref"), anonymous(), anonymous(), sign_up("ann")]
+    for restart in restarts {
+      interrupt(restart.after)
+      since = checkpoint()
+      start([
+        "REFEREE_NAME={restart.added.map(person => spellings[person].0) else ""}",
+        "RETIRE_REFEREE={restart.retired.map(person => spellings[person].1) else ""}",
+      ])
+
+      if restart.added is some(person) and standings[person] is :nobody {
+        standings[person] = :referee
+      }
+
+      if restart.retired is some(person) and standings[person] is :referee {
+        standings[person] = :retired
+      }
+
+      for person, standing in standings {
+        name = spellings[person].0
+        login = try_login(name)
+        expect login.status() == standing.login
+        if login.status() == 200 and clients[person] == anonymous() {
+          clients[person] = as_user(name).with_login(login)
+        }
+
+        expect void(clients[person], "0").status() == standing.void
+        if standing is not :nobody {
+          expect refusal(anonymous().post("/join", credentials(name))) == "409 taken"
+        }
+      }
+
+      is_mistake = restart.retired is some(person) and standings[person] is :nobody | :player
+      expect since.was_logged("RETIRE_REFEREE") == is_mistake
+    }
+  })
+}
+
+test "whatever fails, a server that's told to retire a referee never serves them" {
+  with_server(() => {
+    (ann, _, referee) = (sign_up("ann"), sign_up("bo"), log_in("ref"))
+    id = report(ann, "ann", "bo", february(1))
+    simulate(() => {
+      start(["RETIRE_REFEREE=ref"])
+      _ = void(referee, id)
+    })
+
+    power_loss()
+    start(["RETIRE_REFEREE="])
+    expect void(referee, id).status() == 401 and listed("/matches", "status") == ["pending"]
   })
 }
 
