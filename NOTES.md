@@ -6,7 +6,6 @@
 - **Is a past ranking the one that was shown that day, or the corrected one?** We give the corrected one, so a late result or a void changes it.
 - **Should a result that nobody confirms ever count?** We assumed not, so a loser can keep a loss out of the ratings by ignoring or rejecting it. The alternative is to let a referee confirm it.
 - **Who may join?** Anyone who can reach the service. Nothing checks that they're at the college, or that they have only one account, and nobody can be shut out. So a stranger can take a name that looks like a player's, or add about 120,000 matches for each hour of signing up, which slows every ranking and replay. The alternative is invitations, with a way for a referee to close an account.
-- **What if a referee leaves, or their password is stolen?** They stay a referee, even after another is added, and can void every match for good. The alternative is a way to remove a referee or change a password.
 - **Should there be a limit on how late a result can be?** We set none. So a mistyped year counts if it's confirmed, and each such result makes other writes wait while the history is replayed. The alternative is to need a referee beyond some age.
 - **May a referee play?** Not with the referee's account, so that no account can void its own losses.
 
@@ -20,6 +19,7 @@
 7. Matches played at the same moment are rated in the order reported, whichever was confirmed first, even if the server restarted or its clock was set back in between.
 8. A long history doesn't stop a match from being confirmed or voided, or a ranking from being read, within the time and memory that README.md gives.
 9. A match that both sides report counts once, if their times are less than 5 minutes apart.
+10. A retired referee never changes anything again.
 
 ## Other rules
 - A result can be reported however late, but not for a time after the server's clock, or before year 1.
@@ -36,5 +36,8 @@
 - A revision records what happened at the time, and later ones don't rewrite it. It lists those whose current rating changed, and not someone whose rating only differed for a while in the past.
 - If a change reached someone by several paths, their chain shows one: each link follows the player who did most to change that match's points. If several did as much, it's the first of them in the report, with winners before losers.
 - A player can report 200 matches in any 24 hours.
-- Names ignore case. An account can't be renamed or deleted, a password can't be changed or reset, and a referee can't be removed.
+- Names ignore case. An account can't be renamed or deleted, and a password can't be changed or reset.
+- If `REFEREE_NAME` and `RETIRE_REFEREE` give the same new name, that referee is added and retired at once.
+- The last referee can be retired too. Nobody can then void a match until another is added.
+- If a retirement can't be saved, the server doesn't start.
 - Every match is public, even if it's pending, rejected or voided, and so is a referee's reason.

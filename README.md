@@ -9,6 +9,8 @@ An HTTP service that keeps Elo ratings for a table tennis ladder. Players report
 
 It listens on `HOST` and `PORT` (127.0.0.1:8080), and keeps its data in the folder `DATA` (data/). The referee's account is made the first time that its name is given, so start with another name to add another referee. If a player already has that name, the server logs a warning and adds nobody.
 
+To retire a referee, start with `RETIRE_REFEREE` set to their name, in any case. Before any request is served, their tokens stop working, and logging in gets 403 `shut_out`. That lasts through later starts, even if `REFEREE_NAME` names them, and the name stays taken. Their voids stand. The same start may add a new referee. If the name is a player's or nobody's, the server logs a warning, changes nothing and starts.
+
 In a second shell, Ann reports a win and Bo confirms it:
 
     api=127.0.0.1:8080
@@ -82,7 +84,7 @@ Checked at every write, which is refused if it breaks one:
 Only tested:
 - That the table of points is Elo's formula, for every lead of up to 2,000, that everyone starts at 1500, and that "enough" opponents is 3.
 - That a report is saved as it was sent, and that confirming, rejecting or voiding does just that, to the match that was named.
-- That joining never makes someone a referee.
+- That joining never makes someone a referee, and that a retired referee is shut out for good.
 - That a report is refused if it repeats another, is in the future, has an impossible score or is over the daily limit.
 - That a ranking with no `at` is for the present.
 - Finding a player by name, finding their history and revisions, and copying those and the chains into replies.

@@ -1,12 +1,14 @@
-// Joining and logging in. An account can't be deleted, since other players' ratings depend on its
-// matches.
+// Joining, logging in and retiring a referee. An account can't be deleted, since other players'
+// ratings depend on its matches.
 import json { Json }
+import logging
 import server/account
 import server/http { Anyone, NoLimit, Request, Response, SignedIn }
 import server/members
+import server/rules
 import server/saved_state { Draft }
 import server/verbs { Verbs }
-import ./state { database }
+import ./state { database, referee_role }
 
 pub fn add_routes(edit router: http.Router<Text>) {
   router.write("POST /logout", log_out)
@@ -34,4 +36,19 @@ fn log_in(_: Anyone<NoLimit>, request: Request) -> Response {
 
 fn log_out(caller: SignedIn<Text>, request: Request) -> Response {
   members.log_out(request, caller, database)
+}
+
+// Ends a referee's sessions, and keeps them from logging in again.
+pub fn retire_referee(name: Str) {
+  // `by_name` would miss a referee who is named by an email address, since we never confirm one.
+  found = database.members().any_by_name(name)
+  if found is some(referee) and referee.role >= referee_role {
+    if referee.disabled { return }
+    database.change(rules.no_caller(), (_, tx) => {
+      tx.allow_when_full()
+      members.disable(edit tx, referee.id, members.allowed_by_app(), database)
+    })
+  } else {
+    logging.warn("RETIRE_REFEREE doesn't name a referee, so nobody was retired")
+  }
 }

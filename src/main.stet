@@ -8,6 +8,8 @@
 //   player. `State.rules` refuses those, whichever route tries.
 // - One match counts twice. `State.rules` refuses a new one if its players already have a pending
 //   or confirmed match less than 5 minutes from it.
+// - A retired referee changes something. Their account is disabled before any request is served,
+//   and package.stet lets no code enable it or free its name.
 // - Someone is ranked twice, out of place or with too few recent opponents, or is left out with
 //   enough. See the claims in ranking.stet and ranking_routes.stet.
 // - Matches played at the same moment are rated out of the order reported. Their ids order them,
@@ -53,6 +55,7 @@ fn serve(limits: http.Config) {
   system.private_file_modes()  // so that this machine's other users can't read what it saves
   host = settings.host("HOST") else "127.0.0.1"
   port = settings.port("PORT") else 8080
+  retiring = settings.text("RETIRE_REFEREE")
   http_config = http.Config { ..limits, logged_params: ["id"], staff_role: state.referee_role }
 
   // Check the settings first, since opening the data may upgrade it, and that can't be undone.
@@ -62,6 +65,10 @@ fn serve(limits: http.Config) {
   store_options = saved_state.Options { max_change_bytes: system.no_limit }
   with saved_state.Store = database.open(store_options) {
     members.add_admin_from_env("REFEREE_NAME", "REFEREE_PASSWORD", database, state.referee_role)
+
+    // This comes second, so that a name that's in both settings ends up retired. If it can't be
+    // saved, the server doesn't start.
+    if retiring is some(name) { accounts.retire_referee(name) }
     cores.each(config.core_count(port), _ => {
       http.serve(
         host,
