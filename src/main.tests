@@ -575,6 +575,19 @@ test "a match is in the ranking for the time that it shows, however odd that is"
   })
 }
 
+test "a ranking is only for a time in the years 1 to 9999" {
+  with_server(() => {
+    for at in ["9999-12-31T23:59:59-01:00", "0000-12-31T23:59:59Z"] {
+      reply = get("/ranking?at={at}")
+      expect reply.status() == 400 and reply.text_at("error") == "bad_date"
+    }
+
+    for at in ["9999-12-31T23:59:59Z", "0001-01-01T00:00:00Z"] {
+      expect get("/ranking?at={at}").status() == 200
+    }
+  })
+}
+
 // ## Revisions
 
 test "a late result is traced to a player two matches away, and so is its void" {
