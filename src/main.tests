@@ -588,6 +588,31 @@ test "a ranking is only for a time in the years 1 to 9999" {
   })
 }
 
+// This has the moments on each side of both limits, and all that a time zone can do to them.
+test "a time from a client is refused, or comes back in a form that clients can read" {
+  with_server(() => {
+    (ann, _) = (sign_up("ann"), sign_up("bo"))
+    for local in [
+      "0000-01-01T00:00:00", "0000-12-31T23:59:59.999999", "0001-01-01T00:00:00",
+      "9999-12-31T23:59:59.999999", "9999-12-31T23:59:60", "+010000-01-01T00:00:00",
+      "-000001-12-31T23:59:59",
+    ] {
+      for zone in ["Z", "+00:01", "-00:01", "+23:59", "-23:59"] {
+        ranking = get("/ranking?at={"{local}{zone}".percent_encode()}")
+        expect ranking.status() == 400 or is_readable(ranking.text_at("at"))
+        entry = ann.post("/matches", result("ann", "bo", "{local}{zone}"))
+        expect entry.status() == 400 or is_readable(entry.text_at("played_at"))
+        if entry.status() == 201 { _ = reject(ann, entry.text_at("id")) }
+      }
+    }
+  })
+}
+
+fn is_readable(time: Str) -> Bool {
+  year = time.cut('-').0
+  year.size == 4 and year != "0000"
+}
+
 // ## Revisions
 
 test "a late result is traced to a player two matches away, and so is its void" {

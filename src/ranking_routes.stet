@@ -29,6 +29,9 @@ fn show(_: Anyone, request: Request, query: RankingQuery) -> RankingView {
     any view(_, _) returned shown { shown == result }
   }
 
+  // From the start of year 1 to the end of 9999.
+  claim if succeeds { -62_135_596_800 <= result.at.seconds() < 253_402_300_800 }
+
   at = query.at else Clock.now()
   database.read(request, state => view(state, at))
 }
