@@ -32,6 +32,7 @@
 - A saved match that counted on one opponent's word keeps counting, and lists that one confirmation. Saved pending matches follow today's rule.
 - A side that's 720 or more points ahead gains nothing by winning, but has still met its opponents.
 - A ranking includes a match played at its very moment, and its opponents leave out one played exactly 60 days earlier. A ranking for a future time assumes that nobody plays again.
+- An `at` that can't be read as a time at all, such as `10000-01-01T00:00:00Z`, gets 400 `bad_request`, and not `bad_date`.
 - Players with the same rating share a rank, and are listed by name. Ratings don't decay, so someone who drops out of the ranking keeps theirs.
 - A revision records what happened at the time, and later ones don't rewrite it. It lists those whose current rating changed, and not someone whose rating only differed for a while in the past.
 - If a change reached someone by several paths, their chain shows one: each link follows the player who did most to change that match's points. If several did as much, it's the first of them in the report, with winners before losers.

@@ -44,7 +44,7 @@ Then the referee voids it, and Ann asks why her rating changed:
 | `GET /players`, `GET /players/:name` | anyone | Current ratings, whether ranked or not |
 | `GET /players/:name/history` | anyone | The matches that make up a rating, latest played first, with the rating `before` and `after` each |
 | `GET /players/:name/revisions` | anyone | Each confirmation or void that changed the rating, latest first, with its `chain` |
-| `GET /ranking` | anyone | The whole ranking, now or as in `?at=2027-01-04T00:00:00Z` |
+| `GET /ranking` | anyone | The whole ranking, now or as in `?at=2027-01-04T00:00:00Z`. A time outside the years 1 to 9999, in UTC, gets 400 `bad_date` |
 
 Other lists come in pages, as `{"items": […], "next": …}`. Pass `next` back as `from`, and set `limit` to as many as 200. A refusal has an `error` code and a `message`. To retry a write safely, send an `Idempotency-Key` header. A repeated `POST /join` gets 409 `taken` even so, and you then log in.
 
@@ -71,7 +71,7 @@ Proved, taking the word of the libraries for storage and sign-in:
 - Slotting a match in or taking it out replays just the later matches to which someone now brings a different rating, once each. It still looks at every later match to find them.
 - No route changes the history without saving one revision, which is never altered. The revision names that match and says whether it was confirmed or voided. It counts the replayed matches, and lists just the players whose current rating changed, once each, with their ratings before and after.
 - The chain that's worked out for each of those players is unbroken. Each link has its match's real points before and after, and follows the player who did most to change them. That player got the change at the link before, or at the confirmed or voided match, and kept it all the way.
-- The reply to `GET /ranking` has each player with enough different opponents in the 60 days up to its time, once, and nobody else. It has their replayed ratings and their counts of opponents, best first, with ties in order of name. Each rank is one more than the number of ranked players with a higher rating.
+- The reply to `GET /ranking` has each player with enough different opponents in the 60 days up to its time, once, and nobody else. It has their replayed ratings and their counts of opponents, best first, with ties in order of name. Each rank is one more than the number of ranked players with a higher rating. Its time is in the years 1 to 9999.
 
 The proofs are about calls that return, so they don't show that a request succeeds. They start from an empty ladder, and nothing checks saved data again at startup.
 

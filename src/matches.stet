@@ -1,5 +1,6 @@
 // A reported match, and who may do what with it.
 import error
+import ./dates
 import ./elo { Lineup }
 
 pub type Score = Int where 0 <= it <= 999
@@ -52,10 +53,6 @@ pub fn Match.confirmations(self) -> List<Act> {
   @early_confirmations
 }
 
-// A time zone can take a valid date below year 1, and clients might then fail to read any list that
-// had the match in it.
-const start_of_year_one = Moment.from_seconds(-62_135_596_800)
-
 pub fn Match.new(take report: Report) -> Match {
   if not report.lineup.has(report.reported.by) {
     fail error.forbidden("You can only report a match that you played in.", code: "not_your_match")
@@ -65,11 +62,7 @@ pub fn Match.new(take report: Report) -> Match {
     fail error.bad_request("A match can't be reported before it's played.", code: "in_the_future")
   }
 
-  error.check(
-    report.played_at >= start_of_year_one,
-    "That date is before year 1.",
-    code: "bad_date",
-  )
+  dates.check_year(report.played_at)
   Match { report }
 }
 

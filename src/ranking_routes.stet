@@ -4,6 +4,7 @@ import system
 import unicode
 import server/http { Anyone, Request }
 import server/verbs { Verbs }
+import ./dates
 import ./ranking { Standing, min_opponents, opponent_count, window_days }
 import ./state { database, State }
 
@@ -33,6 +34,7 @@ fn show(_: Anyone, request: Request, query: RankingQuery) -> RankingView {
   claim if succeeds { -62_135_596_800 <= result.at.seconds() < 253_402_300_800 }
 
   at = query.at else Clock.now()
+  dates.check_year(at)
   database.read(request, state => view(state, at))
 }
 
