@@ -1,13 +1,7 @@
 # Notes
 
 ## Open questions
-- **How many opponents are "enough", and what is "recently"?** We chose 3 different opponents in 60 days.
-- **Do singles and doubles share a rating?** We assumed so: each player has one rating.
-- **Is a past ranking the one that was shown that day, or the corrected one?** We give the corrected one, so a late result or a void changes it.
-- **Should a result that nobody confirms ever count?** We assumed not, so a loser can keep a loss out of the ratings by ignoring or rejecting it. The alternative is to let a referee confirm it.
-- **Who may join?** Anyone who can reach the service. Nothing checks that they're at the college, or that they have only one account, and nobody can be shut out. So a stranger can take a name that looks like a player's, or add about 120,000 matches for each hour of signing up, which slows every ranking and replay. The alternative is invitations, with a way for a referee to close an account.
-- **Should there be a limit on how late a result can be?** We set none. So a mistyped year counts if it's confirmed, and each such result makes other writes wait while the history is replayed. The alternative is to need a referee beyond some age.
-- **May a referee play?** Not with the referee's account, so that no account can void its own losses.
+- **What becomes of a result that a loser ignores or rejects?** The owner has left that for a later ticket. Today it never counts, so any one loser can keep a loss out of the ratings.
 
 ## Rules that must always hold
 1. My rating is the one I'd have if every confirmed match were replayed in the order played, however late it was reported.
@@ -18,16 +12,20 @@
 6. When a late or voided match changes my rating, I can see which one it was, and the matches that carried the change to me.
 7. Matches played at the same moment are rated in the order reported, whichever was confirmed first, even if the server restarted or its clock was set back in between.
 8. A long history doesn't stop a match from being confirmed or voided, or a ranking from being read, within the time and memory that README.md gives.
-9. A match that both sides report counts once, if their times are less than 5 minutes apart.
+9. A match that both sides report counts once, if their times are less than 5 minutes apart, unless both were saved before this rule.
 10. A retired referee never changes anything again.
 
 ## Other rules
+- Anyone who can reach the service may join. Nothing checks that they're at the college, or that they have only one account, and a player can't be shut out.
+- A referee's account can't play, so that no account can void its own losses.
+- Each player has one rating, for both singles and doubles.
+- A past ranking is the corrected one, so a late result or a void changes it.
 - A result can be reported however late, but not for a time after the server's clock, or before year 1.
-- A pending or confirmed pair of matches that was saved less than 5 minutes apart stays, and each can still be confirmed, rejected or voided.
+- Saved matches of the same players that are less than 5 minutes apart stay, and each can still be confirmed, rejected or voided.
 - A report only repeats a match with exactly the same players, so someone can have two matches at once with different ones.
-- To correct a match, reject or void it and report it again. That makes a new match, which needs its own confirmation.
+- To correct a match, reject or void it and report it again. That makes a new match, which needs its own confirmations.
 - A match has 1 to 99 games, of 0 to 999 points a side. No game is drawn, and the winners win most of them. Games needn't be to 11, and the margin doesn't affect the points.
-- In doubles, a partner doesn't count as an opponent.
+- In doubles, a partner doesn't count as an opponent. One winner's word is enough, so the other can gain points without agreeing.
 - Confirming a pending match twice gets 409 `already_answered`. Once it's confirmed, rejected or voided, the code names that status instead. Whoever may not confirm it gets 403 either way.
 - A saved match that counted on one opponent's word keeps counting, and lists that one confirmation. Saved pending matches follow today's rule.
 - A side that's 720 or more points ahead gains nothing by winning, but has still met its opponents.
