@@ -9,8 +9,6 @@ An HTTP service that keeps Elo ratings for a table tennis ladder. Players report
 
 It listens on `HOST` and `PORT` (127.0.0.1:8080), and keeps its data in the folder `DATA` (data/). The referee's account is made the first time that its name is given, so start with another name to add another referee. If a player already has that name, the server logs a warning and adds nobody.
 
-To retire a referee, start with `RETIRE_REFEREE` set to their name, in any case. Before any request is served, their tokens stop working, and logging in gets 403 `shut_out`. That lasts through later starts, even if `REFEREE_NAME` names them, and the name stays taken. Their voids stand. The same start may add a new referee. If the name is a player's or nobody's, the server logs a warning, changes nothing and starts.
-
 In a second shell, Ann reports a win and Bo confirms it:
 
     api=127.0.0.1:8080
@@ -28,6 +26,8 @@ Then the referee voids it, and Ann asks why her rating changed:
     ref=$(curl -s $api/login --json '{"name": "ref", "password": "choose a long one"}' | field token)
     curl -s $api/matches/$id/void -H "Authorization: Bearer $ref" --json '{"reason": "a friendly"}'
     curl -s $api/players/ann/revisions
+
+To retire a referee, start with `RETIRE_REFEREE` set to their name, in any case. Before any request is served, their tokens stop working, and logging in gets 403 `shut_out`. That lasts through later starts, even if `REFEREE_NAME` names them, and the name stays taken. Their voids stand. The same start may add a new referee. If the name is a player's or nobody's, the server logs a warning, changes nothing and starts.
 
 ## Routes
 
@@ -58,7 +58,7 @@ A `chain` is the later matches that carried a change to someone, in the order pl
 
 Everyone starts at 1500. Each winner gains, and each loser loses, 32 / (1 + 10^(lead / 400)) points, to the nearest whole one, where the lead is the winners' average rating less the losers'. The ranking has those who met at least 3 different opponents in the 60 days up to its time.
 
-With 600 players and 100,000 matches, the server took about 300 MB, a ranking under 0.1 s, and voiding the very first match about 0.5 s. That time grows with the history, to about 5 s at 380,000 matches. Reads go on meanwhile, but other writes wait. Such a replay has to finish within 30 s, and needs a memory limit (`STET_MEMORY`, or else the machine's) of about four times what the server takes at startup. Otherwise it fails, and the match stays as it was.
+With 600 players and 100,000 matches, the server took about 300 MB, a ranking under 0.1 s, and voiding the very first match about 0.5 s. That time grows with the history, to 5 to 7 s at 380,000 matches. Reads go on meanwhile, but other writes wait. Such a replay has to finish within 30 s, and needs a memory limit (`STET_MEMORY`, or else the machine's) of about four times what the server takes at startup. Otherwise it fails, and the match stays as it was.
 
 ## What's proved, and what's tested
 
