@@ -321,6 +321,52 @@ test "the same players can't have two matches less than 5 minutes apart" {
   })
 }
 
+// ## Who is holding it up
+
+// The names in a match's `waiting_for`, with spaces between them.
+fn waiting(reply: Reply) -> Text? {
+  expect reply.status() == 200
+  if not reply.contains(`"waiting_for"`) { return none }
+  List.filled_by(reply.int_at("waiting_for.size"), i => reply.text_at("waiting_for.{i}")).join(" ")
+}
+
+test "a pending match shows who it's waiting for, in the report's order" {
+  with_server(() => {
+    [ann, _, cy, di] = ["ann", "Bo", "cy", "di"].map(name => sign_up(name)) else never
+    id = report(cy, "bo ann", "di cy", february(1))
+    expect waiting(get("/matches/{id}")) == "Bo ann di"
+    expect waiting(confirm(ann, id)) == "di"
+    expect waiting(confirm(di, id)) is none
+
+    rejected = report(ann, "ann bo", "cy di", february(2))
+    expect waiting(get("/matches/{rejected}")) == "cy di"
+    expect waiting(reject(cy, rejected)) is none
+    expect waiting(void(log_in("ref"), report(ann, "ann", "bo", february(3)))) is none
+  })
+}
+
+test "the matches that are waiting for a player can be listed, with the other filters" {
+  with_server(() => {
+    (ann, bo, cy) = (sign_up("ann"), sign_up("bo"), sign_up("cy"))
+    (first, second) = (report(ann, "ann", "bo", february(1)), report(cy, "bo", "cy", february(2)))
+    _ = report(bo, "bo", "cy", february(3))
+    expect listed("/matches?waiting_for=BO", "id") == [second, first]
+    expect listed("/matches?waiting_for=ann", "id").is_empty()
+    expect listed("/matches?waiting_for=bo&player=ann&status=pending", "id") == [first]
+    expect listed("/matches?waiting_for=bo&status=confirmed", "id").is_empty()
+    for query in ["waiting_for=nobody", "waiting_for=ref", "waiting_for=bo&player=nobody"] {
+      expect get("/matches?{query}").status() == 404
+    }
+
+    next = get("/matches?waiting_for=bo&limit=1").text_at("next")
+    expect listed("/matches?waiting_for=bo&from={next}", "id") == [first]
+
+    expect confirm(bo, second).status() == 200
+    start([])
+    expect listed("/matches?waiting_for=bo", "id") == [first]
+  })
+}
+
 // ## Voiding
 
 fn void(by: TestClient, id: Str) -> Reply {
@@ -677,6 +723,7 @@ data Entry {
   played_at: Moment,
   played: Played,
   reporter: Text,
+  agreed: Set<Text>,
   confirmers: List<Text> = [],
   status: Text = "pending",
 }
@@ -716,6 +763,13 @@ fn rotated(played: Played, places: Seat) -> Played {
 
 fn Entry.is_closed(self) -> Bool { @status == "rejected" or @status == "voided" }
 
+fn Entry.waiting_for(self) -> List<Text> {
+  if @status != "pending" { return [] }
+  var names_due = Set.of(@played.losers).difference(@agreed)
+  if not @agreed.has_any(Set.of(@played.winners)) { names_due.extend(@played.winners) }
+  (@played.winners + @played.losers).filter(name => names_due.has(name))
+}
+
 // Returns false if these players already have a match at about that time.
 fn Ladder.report(edit self, club: Club, when: When, played: Played, seat: Seat) -> Bool {
   played_at = Moment.from_seconds(1_801_483_200) + delays[when]  // from noon on 1 February
@@ -730,7 +784,8 @@ fn Ladder.report(edit self, club: Club, when: When, played: Played, seat: Seat) 
 
   expect reply.status() == if is_new { 201 } else { 409 }
   if is_new {
-    @entries.push(Entry { id: reply.text_at("id"), played_at, played, reporter })
+    id = reply.text_at("id")
+    @entries.push(Entry { id, played_at, played, reporter, agreed: Set.of([reporter]) })
   }
 
   is_new
@@ -748,11 +803,9 @@ fn Ladder.confirm(edit self, club: Club, at: Int, seat: Seat) {
     expect refusal(reply) == "409 already_answered"
   } else {
     expect reply.status() == 200
-    agreed = Set.of(confirmers + [reporter, player])
     @entries[at].confirmers.push(player)
-    if agreed.has_all(Set.of(played.losers)) and agreed.has_any(Set.of(played.winners)) {
-      @revise(at, "confirmed")
-    }
+    @entries[at].agreed.add(player)
+    if @entries[at].waiting_for().is_empty() { @revise(at, "confirmed") }
   }
 }
 
@@ -785,14 +838,17 @@ fn Ladder.compare_with_server(self) {
   (counted, rated) = (@counted(), ratings_after(@counted()))
   expect ratings() == names.map(name => rating_in(rated, name))
   for entry in @entries {
-    expect progress(get("/matches/{entry.id}")).lower_ascii()
-      == ([entry.status] + entry.confirmers).join(" ")
+    shown = get("/matches/{entry.id}")
+    expect progress(shown).lower_ascii() == ([entry.status] + entry.confirmers).join(" ")
+    expect (waiting(shown) else "").lower_ascii() == entry.waiting_for().join(" ")
   }
 
   var ranked = List<(Int, Text, Int)>()
   for name in names {
     expect rows_of("/players/{name}/revisions", "match_id cause before after")
       == (@changes.get(name) else [])
+    expect listed("/matches?waiting_for={name}", "id")
+      == @entries.filter(entry => entry.waiting_for().has(name)).map(entry => entry.id).reversed()
     opponents = names.count(other => counted.any(played => {
       (played.winners.has(name) and played.losers.has(other))
         or (played.losers.has(name) and played.winners.has(other))
@@ -876,8 +932,8 @@ test "every route works on a history that's too long for an ordinary request to 
     expect numbers("/matches/{late}/revisions", "replayed").all(count => count > 1400)
 
     for path in [
-      "/matches", "/matches?player=ann&status=pending", "/players", "/players/ann/history",
-      "/players/ann/revisions",
+      "/matches", "/matches?player=ann&status=pending", "/matches?waiting_for=ann", "/players",
+      "/players/ann/history", "/players/ann/revisions",
     ] {
       expect get(path).status() == 200
     }

@@ -35,6 +35,7 @@ data MatchView is Json {
   played_at: Moment,
   reported: ActView,
   confirmations: List<ActView>,
+  waiting_for: List<Text>?,
   answered: ActView?,
   voided: VoidingView?,
   points: Int?,  // only while it counts
@@ -54,6 +55,7 @@ fn view(state: State, id: Str) -> MatchView {
     played_at,
     reported: act_view(state, reported),
     confirmations: entry.confirmations().map(act => act_view(state, act)),
+    waiting_for: entry.waiting_for().map(players => state.names_of(players)),
     answered: entry.answer.map(answer => act_view(state, answer.act)),
     voided: entry.voiding.map(voiding => {
       VoidingView { by: voiding.referee_name, at: voiding.at, reason: voiding.reason }
@@ -68,6 +70,7 @@ fn show(_: Anyone, request: Request, id: Str) -> MatchView {
 
 data MatchQuery is http.Query {
   player: Text?,
+  waiting_for: Text?,
   status: Status?,
   from: Text = "",
   limit: PageSize = 50,
@@ -75,8 +78,16 @@ data MatchQuery is http.Query {
 
 fn list(_: Anyone, request: Request, query: MatchQuery) -> Page<MatchView> {
   database.read(request, state => {
-    page = if query.player is some(name) {
-      theirs = state.matches.all_with_key(it => it.player, error.found(state.player_id(name)))
+    player = query.player.map(name => error.found(state.player_id(name)))
+    page = if query.waiting_for is some(name) {
+      held_up = state.matches.all_with_key(it => it.waiting_for, error.found(state.player_id(name)))
+      held_up.reversed().page(query.from, query.limit, (id, entry) => {
+        if player is some(player_id) and not entry.report.lineup.has(player_id) { return none }
+        if query.status is some(status) and entry.status() != status { return none }
+        view(state, id)
+      })
+    } else if player is some(player_id) {
+      theirs = state.matches.all_with_key(it => it.player, player_id)
       theirs.reversed().page(query.from, query.limit, (id, entry) => {
         if query.status is some(status) and entry.status() != status { return none }
         view(state, id)

@@ -53,6 +53,18 @@ pub fn Match.confirmations(self) -> List<Act> {
   @early_confirmations
 }
 
+// Who is holding it up, in the report's order. It's none if the match is settled.
+pub fn Match.waiting_for(self) -> List<Text>? {
+  if @status() is not :pending { return none }
+  @report.lineup.players().filter(player => @needs_word_of(player))
+}
+
+fn Match.needs_word_of(self, player: Str) -> Bool {
+  Lineup { winners, losers } = @report.lineup
+  not @has_word_of(player)
+    and (losers.has(player) or not winners.any(winner => @has_word_of(winner)))
+}
+
 pub fn Match.new(take report: Report) -> Match {
   if not report.lineup.has(report.reported.by) {
     fail error.forbidden("You can only report a match that you played in.", code: "not_your_match")

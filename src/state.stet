@@ -22,6 +22,7 @@ pub data MatchIndexes {
   status: store.Index<Text>,
   reporter: store.Index<(Text, Moment)>,
   meeting: store.Index<(Text, Moment)>,  // everyone who played, and when
+  waiting_for: store.Index<Text>,
 }
 
 pub MatchIndexes is store.Indexes<Text, Match> {
@@ -30,6 +31,7 @@ pub MatchIndexes is store.Indexes<Text, Match> {
     for player in lineup.players() { @player.add(player) }
     @reporter.add((reported.by, reported.at))
     @status.add(entry.status().name)
+    for player in entry.waiting_for() else [] { @waiting_for.add(player) }
     if entry.status() is :pending | :confirmed {
       @meeting.add_unique((players_key(lineup), played_at))
     }
