@@ -6,8 +6,8 @@
 // - A match makes or destroys points. The claims in elo.stet rule that out.
 // - A match counts without the word of every loser and a winner, is altered, or is voided by a
 //   player. `State.rules` refuses those, whichever route tries.
-// - One match counts twice. `State.rules` refuses a new one if its players already have a pending
-//   or confirmed match less than 5 minutes from it.
+// - One match counts twice. `State.rules` refuses a new one, or the appeal of a rejected one, if
+//   its players already have a pending, appealed or confirmed match less than 5 minutes from it.
 // - A retired referee changes something. Their account is disabled before any request is served,
 //   and package.stet lets no code enable it or free its name.
 // - Someone is ranked twice, out of place or with too few recent opponents, or is left out with
@@ -56,6 +56,8 @@ fn serve(limits: http.Config) {
   host = settings.host("HOST") else "127.0.0.1"
   port = settings.port("PORT") else 8080
   retiring = settings.text("RETIRE_REFEREE")
+  appeal_hours = settings.int("APPEAL_HOURS", 0, 720) else 72
+  appeals = match_routes.AppealSettings { time_to_reply: 1h * appeal_hours }
   http_config = http.Config { ..limits, logged_params: ["id"], staff_role: state.referee_role }
 
   // Check the settings first, since opening the data may upgrade it, and that can't be undone.
@@ -63,7 +65,7 @@ fn serve(limits: http.Config) {
 
   // One change saves every match that it replayed, however many there are.
   store_options = saved_state.Options { max_change_bytes: system.no_limit }
-  with saved_state.Store = database.open(store_options) {
+  with saved_state.Store = database.open(store_options), settings.Given = settings.give(appeals) {
     members.add_admin_from_env("REFEREE_NAME", "REFEREE_PASSWORD", database, state.referee_role)
 
     // This comes second, so that a name that's in both settings ends up retired. If it can't be

@@ -2,10 +2,11 @@
 import json
 import random
 import tasks
+import time
 import server/access_test { Customer }
 import server/request_search
 import server/scenarios {
-  Reply, TestClient, anonymous, as_user, checkpoint, day, kill, move_clock, power_loss,
+  Reply, TestClient, anonymous, as_user, checkpoint, day, kill, move_clock, power_loss, run_command,
   send_sigterm, start, wait,
 }
 import ./plain_elo { Draw, Played, names, rating_in, ratings_after }
@@ -413,6 +414,114 @@ test "a referee can't play, report or confirm" {
     expect referee.post("/matches", result("ref", "ann", february(1))).status() == 400
     expect referee.post("/matches", result("bo", "ann", february(1))).status() == 403
     expect confirm(referee, report(ann, "ann", "bo", february(1))).status() == 403
+  })
+}
+
+// ## Appealing
+
+fn appeal(by: TestClient, id: Str) -> Reply {
+  by.post("/matches/{id}/appeal", `{"reason":"we did play"}`)
+}
+
+fn time_at(reply: Reply, field: Str) -> Moment { time.parse(reply.text_at(field)) else never }
+
+fn time_to_reply(reply: Reply) -> Duration {
+  time_at(reply, "appeal.reply_by") - time_at(reply, "appeal.at")
+}
+
+test "the reporter appeals a rejected match, and the rejection moves to the appeal" {
+  with_server(() => {
+    (ann, bo) = (sign_up("ann"), sign_up("bo"))
+    id = report(ann, "ann", "bo", february(1))
+    rejected = reject(bo, id)
+    expect refusal(appeal(bo, id)) == "403 not_the_reporter"
+
+    appealed = appeal(ann, id)
+    expect progress(appealed) == "appealed" and waiting(appealed) == "bo"
+    expect appealed.text_at("appeal.by") == "ann"
+    expect appealed.text_at("appeal.reason") == "we did play"
+    expect appealed.json_at("appeal.rejected") == rejected.json_at("answered")
+    expect not appealed.contains(`"answered"`) and time_to_reply(appealed) == 72h
+    expect listed("/matches?status=appealed", "id") == [id]
+    expect listed("/matches?status=appealed&waiting_for=bo", "id") == [id]
+    expect refusal(reject(bo, id)) == "409 already_appealed"
+
+    wait(day * 4)
+    start([])
+    expect get("/matches/{id}").body == appealed.body and ratings() == [1500, 1500]
+  })
+}
+
+test "a match can't be appealed once it's withdrawn, confirmed or voided" {
+  with_server(() => {
+    (ann, bo) = (sign_up("ann"), sign_up("bo"))
+    ids = [1, 2, 3].map(date => report(ann, "ann", "bo", february(date)))
+    for reply in [reject(ann, ids[0]), confirm(bo, ids[1]), void(log_in("ref"), ids[2])] {
+      id = reply.text_at("id")
+      expect refusal(appeal(ann, id)) == "409 already_{reply.text_at("status")}"
+      expect refusal(appeal(bo, id)) == "403 not_the_reporter"
+    }
+
+    expect appeal(ann, "0").status() == 404
+  })
+}
+
+test "an appealed match blocks repeats, until it's withdrawn or voided" {
+  with_server(() => {
+    (ann, bo) = (sign_up("ann"), sign_up("bo"))
+    hers = report(ann, "ann", "bo", "2027-01-04T18:30:00Z")
+    expect reject(bo, hers).status() == 200
+    his = report(bo, "bo", "ann", "2027-01-04T18:32:00Z")
+    expect refusal(appeal(ann, hers)) == "409 already_reported"
+    expect reject(ann, his).status() == 200 and appeal(ann, hers).status() == 200
+    expect refusal(appeal(bo, his)) == "409 already_reported"
+    expect refusal(bo.post("/matches", result("bo", "ann", "2027-01-04T18:34:00Z")))
+      == "409 already_reported"
+
+    withdrawn = reject(ann, hers)
+    expect progress(withdrawn) == "rejected" and withdrawn.text_at("answered.by") == "ann"
+    expect withdrawn.text_at("appeal.rejected.by") == "bo" and waiting(withdrawn) is none
+    expect refusal(appeal(ann, hers)) == "409 already_rejected"
+
+    expect appeal(bo, his).status() == 200
+    voided = void(log_in("ref"), his)
+    expect progress(voided) == "voided" and voided.text_at("appeal.rejected.by") == "ann"
+    expect ratings() == [1500, 1500] and revision_count(hers) == 0 and revision_count(his) == 0
+  })
+}
+
+test "when two appeals and a report of the same match come at once, one gets through" {
+  with_server(() => {
+    (ann, bo) = (sign_up("ann"), sign_up("bo"))
+    hers = reject(bo, report(ann, "ann", "bo", "2027-01-04T18:30:00Z")).text_at("id")
+    his = reject(ann, report(bo, "bo", "ann", "2027-01-04T18:32:00Z")).text_at("id")
+    statuses = simulate(only: [], () => tasks.map_index(3, i => match i {
+      0 => appeal(ann, hers).status()
+      1 => appeal(bo, his).status()
+      else => bo.post("/matches", result("bo", "ann", "2027-01-04T18:34:00Z")).status()
+    }))
+
+    expect statuses.sorted() is [200 | 201, 409, 409]
+  })
+}
+
+test "APPEAL_HOURS is a whole number from 0 to 720, and only applies to later appeals" {
+  with_server(() => {
+    (ann, _) = (sign_up("ann"), sign_up("bo"))
+    ids = [1, 2, 3].map(date => report(ann, "ann", "bo", february(date)))
+    expect not appeal(ann, ids[0]).contains(`"rejected"`)
+    send_sigterm()
+    for hours in ["721", "-1", "1.5", "soon"] {
+      refused = run_command("APPEAL_HOURS={hours}")
+      expect refused.exit_code == 2 and refused.stderr.contains("APPEAL_HOURS")
+    }
+
+    for (hours, id) in [(720, ids[1]), (0, ids[2])] {
+      start(["APPEAL_HOURS={hours}"])
+      expect appeal(ann, id).status() == 200
+    }
+
+    expect ids.map(id => time_to_reply(get("/matches/{id}"))) == [72h, 720h, 0s]
   })
 }
 
@@ -949,7 +1058,7 @@ test "someone who has logged out can't write" {
     for client in [bo, referee] { expect client.post("/logout", "").status() == 204 }
     expect bo.post("/matches", result("bo", "ann", february(2))).status() == 401
     expect confirm(bo, id).status() == 401 and reject(bo, id).status() == 401
-    expect void(referee, id).status() == 401
+    expect void(referee, id).status() == 401 and appeal(bo, id).status() == 401
   })
 }
 

@@ -1,11 +1,12 @@
 // Reporting matches, deciding whether they count, and reading them.
 import error
 import json { Json }
+import settings
 import system
 import server/http { Anyone, Created, Request, Response, SignedIn, Staff }
 import server/verbs { Verbs }
 import ./elo { Lineup }
-import ./matches { Act, Games, Match, Reason, Status, Verdict }
+import ./matches { Act, Appeal, Games, Match, Reason, Status, Verdict }
 import ./paging { Page, PageSize }
 import ./state { database, State }
 
@@ -14,6 +15,7 @@ pub fn add_routes(edit router: http.Router<Text>) {
   router.read("GET /matches/:id", show)
   router.write("POST /matches", report)
   router.write("POST /matches/:id/reject", reject)
+  router.write("POST /matches/:id/appeal", appeal)
 
   // These may replay the whole history in one change. So they can compute for as long as a request
   // may last, and only the process's own limit bounds their memory.
@@ -25,6 +27,7 @@ pub fn add_routes(edit router: http.Router<Text>) {
 
 data ActView is Json { by: Text, at: Moment }
 data VoidingView is Json { by: Text, at: Moment, reason: Text }
+data AppealView is Json { by: Text, at: Moment, reason: Text, reply_by: Moment, rejected: ActView? }
 
 data MatchView is Json {
   id: Text,
@@ -37,11 +40,22 @@ data MatchView is Json {
   confirmations: List<ActView>,
   waiting_for: List<Text>?,
   answered: ActView?,
+  appeal: AppealView?,
   voided: VoidingView?,
   points: Int?,  // only while it counts
 }
 
 fn act_view(state: State, act: Act) -> ActView { ActView { by: state.name_of(act.by), at: act.at } }
+
+fn appeal_view(state: State, lodged: Appeal) -> AppealView {
+  AppealView {
+    by: state.name_of(lodged.act.by),
+    at: lodged.act.at,
+    reason: lodged.reason,
+    reply_by: lodged.reply_by,
+    rejected: lodged.rejected.map(act => act_view(state, act)),
+  }
+}
 
 fn view(state: State, id: Str) -> MatchView {
   entry = error.found(state.matches.get(id))
@@ -57,6 +71,7 @@ fn view(state: State, id: Str) -> MatchView {
     confirmations: entry.confirmations().map(act => act_view(state, act)),
     waiting_for: entry.waiting_for().map(players => state.names_of(players)),
     answered: entry.answer.map(answer => act_view(state, answer.act)),
+    appeal: entry.appeal.map(lodged => appeal_view(state, lodged)),
     voided: entry.voiding.map(voiding => {
       VoidingView { by: voiding.referee_name, at: voiding.at, reason: voiding.reason }
     }),
@@ -140,11 +155,21 @@ fn give_verdict(caller: SignedIn<Text>, request: Request, id: Str, verdict: Verd
   })
 }
 
-data NewVoiding is Json { reason: Reason }
+data Grounds is Json { reason: Reason }
 
-fn void(referee: Staff<Text>, request: Request, id: Str, new: NewVoiding) -> Response {
+pub data AppealSettings { time_to_reply: Duration }
+
+fn appeal(caller: SignedIn<Text>, request: Request, id: Str, grounds: Grounds) -> Response {
+  time_to_reply = settings.Given<AppealSettings>.get().time_to_reply
+  database.write(request, caller, (state, tx) => {
+    state.add_appeal(edit tx, id, grounds.reason, time_to_reply)
+    http.json_of(200, view(state, id))
+  })
+}
+
+fn void(referee: Staff<Text>, request: Request, id: Str, grounds: Grounds) -> Response {
   database.write(request, referee, (state, tx) => {
-    state.void(edit tx, id, new.reason)
+    state.void(edit tx, id, grounds.reason)
     http.json_of(200, view(state, id))
   })
 }

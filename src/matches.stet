@@ -29,19 +29,28 @@ pub type Reason = Text
 
 pub data Voiding { referee_name: Text, at: Moment, reason: Reason }
 
-pub data Match {
-  report: Report,
-  answer: Answer? = none,  // the confirmation that made it count, or its rejection
-  voiding: Voiding? = none,
-  early_confirmations: List<Act> = [],  // those that weren't yet enough to make it count
+// The reporter's request that a referee make the match count.
+pub data Appeal {
+  act: Act,
+  reason: Reason,
+  reply_by: Moment,
+  rejected: Act? = none,  // the rejection that it's against, unless the match was pending
 }
 
-pub type Status = pending | confirmed | rejected | voided
+pub data Match {
+  report: Report,
+  answer: Answer? = none,  // the confirmation that made it count, or a rejection that stands
+  voiding: Voiding? = none,
+  early_confirmations: List<Act> = [],  // those that weren't yet enough to make it count
+  appeal: Appeal? = none,
+}
+
+pub type Status = pending | appealed | confirmed | rejected | voided
 
 pub fn Match.status(self) -> Status {
   if @voiding is not none { return :voided }
   match @answer?.verdict {
-    none => :pending
+    none => if @appeal is none { :pending } else { :appealed }
     some(:confirmed) => :confirmed
     some(:rejected) => :rejected
   }
@@ -55,14 +64,24 @@ pub fn Match.confirmations(self) -> List<Act> {
 
 // Who is holding it up, in the report's order. It's none if the match is settled.
 pub fn Match.waiting_for(self) -> List<Text>? {
-  if @status() is not :pending { return none }
+  if @status() is not :pending | :appealed { return none }
   @report.lineup.players().filter(player => @needs_word_of(player))
 }
 
 fn Match.needs_word_of(self, player: Str) -> Bool {
   Lineup { winners, losers } = @report.lineup
-  not @has_word_of(player)
-    and (losers.has(player) or not winners.any(winner => @has_word_of(winner)))
+  match @stance_of(player) {
+    :agrees => false
+    :disputes => true
+    :silent => losers.has(player) or winners.all(winner => @stance_of(winner) is not :agrees)
+  }
+}
+
+type Stance = agrees | disputes | silent
+
+fn Match.stance_of(self, player: Str) -> Stance {
+  if @appeal is some(appeal) and appeal.rejected?.by == player { return :disputes }
+  if @has_word_of(player) { :agrees } else { :silent }
 }
 
 pub fn Match.new(take report: Report) -> Match {
@@ -78,18 +97,17 @@ pub fn Match.new(take report: Report) -> Match {
   Match { report }
 }
 
-// Any of a match's players may reject it, which is also how its reporter takes back a mistake.
+// Any player may reject a pending match, which is also how its reporter takes back a mistake.
+// Once it's appealed, only the reporter may.
 pub fn Match.add_answer(edit self, take answer: Answer) {
-  (lineup, player) = (@report.lineup, answer.act.by)
-  if not lineup.has(player) {
-    fail error.forbidden("You didn't play in this match.", code: "not_your_match")
-  }
-
+  player = answer.act.by
+  @report.check_played(player)
   if answer.verdict is :confirmed and not @report.may_confirm(player) {
     fail error.forbidden("The other side has to confirm this match.", code: "not_an_opponent")
   }
 
-  if @status() is not :pending { fail already(@status()) }
+  is_withdrawal = @status() is :appealed and player == @report.reported.by
+  if @status() is not :pending and not is_withdrawal { fail already(@status()) }
   if answer.verdict is :confirmed and @has_word_of(player) {
     fail error.conflict("You've already confirmed this match.", code: "already_answered")
   }
@@ -98,6 +116,12 @@ pub fn Match.add_answer(edit self, take answer: Answer) {
     @answer = answer
   } else {
     @early_confirmations.push(answer.act)
+  }
+}
+
+fn Report.check_played(self, player: Str) {
+  if not @lineup.has(player) {
+    fail error.forbidden("You didn't play in this match.", code: "not_your_match")
   }
 }
 
@@ -113,6 +137,19 @@ fn Match.has_word_of(self, player: Str) -> Bool {
 fn Match.counts_with_word_of(self, player: Str) -> Bool {
   @report.lineup.losers.all(loser => loser == player or @has_word_of(loser))
     and @report.lineup.winners.any(winner => winner == player or @has_word_of(winner))
+}
+
+pub fn Match.add_appeal(edit self, take act: Act, take reason: Reason, time_to_reply: Duration) {
+  @report.check_played(act.by)
+  if act.by != @report.reported.by {
+    fail error.forbidden("Only its reporter can appeal a match.", code: "not_the_reporter")
+  }
+
+  rejected = @answer?.act
+  is_held_up = @status() is :pending | :rejected and rejected?.by != act.by
+  if not is_held_up or @appeal is not none { fail already(@status()) }
+  @appeal = Appeal { act, reason, reply_by: act.at + time_to_reply, rejected }
+  @answer = none
 }
 
 pub fn Match.void(edit self, take voiding: Voiding) {

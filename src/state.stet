@@ -32,7 +32,7 @@ pub MatchIndexes is store.Indexes<Text, Match> {
     @reporter.add((reported.by, reported.at))
     @status.add(entry.status().name)
     for player in entry.waiting_for() else [] { @waiting_for.add(player) }
-    if entry.status() is :pending | :confirmed {
+    if entry.status() is :pending | :appealed | :confirmed {
       @meeting.add_unique((players_key(lineup), played_at))
     }
   }
@@ -93,11 +93,21 @@ pub fn State.names_of(self, side: [Text]) -> List<Text> { side.map(id => @name_o
 
 const min_gap_minutes = 5
 
-// Counts the pending and confirmed matches that the same players played at about the same time.
+// Counts the matches that the same players played at about the same time, and that may yet count
+// or already do.
 fn State.count_matches_like(self, report: Report) -> Int {
   (key, gap) = (players_key(report.lineup), 1m * min_gap_minutes)
   meetings = @matches.all_by(it => it.meeting)
   meetings.after((key, report.played_at - gap)).before((key, report.played_at + gap)).count()
+}
+
+fn State.refuse_repeat(self, report: Report) {
+  if @count_matches_like(report) > 0 {
+    fail error.conflict(
+      "These players already have a match less than {min_gap_minutes} minutes from that time.",
+      code: "already_reported",
+    )
+  }
 }
 
 const max_daily_reports = 200
@@ -120,13 +130,7 @@ pub fn State.add_report(
     )
   }
 
-  if @count_matches_like(entry.report) > 0 {
-    fail error.conflict(
-      "These players already have a match less than {min_gap_minutes} minutes from that time.",
-      code: "already_reported",
-    )
-  }
-
+  @refuse_repeat(entry.report)
   id = tx.new_id()
   @matches.insert(id, entry)
   id
@@ -137,6 +141,14 @@ pub fn State.add_answer(edit self, edit tx: Tx, id: Str, verdict: Verdict) {
   entry.add_answer(Answer { verdict, act: act_of(tx) })
   @matches.put(id, entry)
   if entry.status() is :confirmed { @revise(edit tx, id, entry.report, :confirmed) }
+}
+
+pub fn State.add_appeal(edit self, edit tx: Tx, id: Str, reason: Reason, time_to_reply: Duration) {
+  var entry = error.found(@matches.get(id))
+  was_rejected = entry.status() is :rejected
+  entry.add_appeal(act_of(tx), reason, time_to_reply)
+  if was_rejected { @refuse_repeat(entry.report) }
+  @matches.put(id, entry)
 }
 
 pub const referee_role = 1
@@ -200,25 +212,32 @@ pub State is saved_state.Stored {
     kept_lineups = tx.keeps_rule("everyone in a match has joined as a player", all_have_joined)
     proved require kept_lineups
 
-    // Only new matches are tested, since closer pairs used to be allowed.
+    // Only new and revived matches are tested, since closer pairs used to be allowed.
     none_repeat = after.matches.all_changes(before.matches, (_, was, now) => match (was, now) {
       (none, some(new)) => after.count_matches_like(new.report) <= 1
+      (some(earlier), some(entry)) if earlier.status() is :rejected =>
+        entry.status() is :rejected or after.count_matches_like(entry.report) <= 1
       _ => true
     })
 
-    tx.guard_rule("a new match doesn't repeat a pending or confirmed one", none_repeat)
+    tx.guard_rule("a new or revived match doesn't repeat another", none_repeat)
 
     answers_are_fair = after.matches.all_changes(before.matches, (_, was, now) => {
       was?.answer == now?.answer
-        or (was?.status() == :pending
-          and now is some(entry)
-          and entry.answer?.act.by == tx.user_id
-          and entry.report.lineup.has(tx.user_id))
+        or (was is some(earlier) and now is some(entry) and is_fair_answer(earlier, entry, tx))
     })
 
     kept_answers =
-      tx.keeps_rule("a match is answered once, by one of its players", answers_are_fair)
+      tx.keeps_rule("an answer comes from one of the match's players, and stays", answers_are_fair)
     proved require kept_answers
+
+    appeals_are_fair = after.matches.all_changes(before.matches, (_, was, now) => {
+      was?.appeal == now?.appeal
+        or (was is some(earlier) and now is some(entry) and is_fair_appeal(earlier, entry, tx))
+    })
+
+    kept_appeals = tx.keeps_rule("an appeal comes from the reporter, and stays", appeals_are_fair)
+    proved require kept_appeals
 
     confirmations_are_fair = after.matches.all_changes(before.matches, (_, was, now) => {
       (was?.confirmations() else []) == (now?.confirmations() else [])
@@ -240,7 +259,7 @@ pub State is saved_state.Stored {
       match entry.status() {
         :pending => not is_agreed(entry)
         :confirmed => was?.status() == :confirmed or is_agreed(entry)
-        :rejected | :voided => true
+        :appealed | :rejected | :voided => true
       }
     })
 
@@ -293,6 +312,29 @@ pub State is saved_state.Stored {
       }
     }
   }
+}
+
+// A rejection that's appealed has to move to the appeal. Any other answer is final.
+fn is_fair_answer(was: Match, now: Match, tx: Tx) -> Bool {
+  Report { lineup, reported, .. } = was.report
+  Answer { verdict, act } =
+    now.answer else return was.appeal is none and now.appeal?.rejected == was.answer?.act
+  act.by == tx.user_id and lineup.has(act.by) and match was.status() {
+    :pending => true
+    :appealed => verdict is :confirmed or act.by == reported.by
+    :confirmed | :rejected | :voided => false
+  }
+}
+
+fn is_fair_appeal(was: Match, now: Match, tx: Tx) -> Bool {
+  appeal = now.appeal else return false
+  was.appeal is none
+    and was.status() is :pending | :rejected
+    and now.status() is :appealed
+    and appeal.act == act_of(tx)
+    and tx.user_id == was.report.reported.by
+    and appeal.rejected == was.answer?.act
+    and appeal.rejected?.by != tx.user_id
 }
 
 fn may_confirm(entry: Match, user_id: Str) -> Bool {

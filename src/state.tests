@@ -72,13 +72,14 @@ test "everyone in a match has joined as a player" {
   }
 }
 
+const no_repeats = "a new or revived match doesn't repeat another"
+
 test "a new match doesn't repeat a pending or confirmed one" {
   lineup = Lineup { winners: ["di", "ann"], losers: ["cy", "bo"] }
   for (gap, is_repeat) in [(1us, true), (5m - 1us, true), (5m, false)] {
     rematch = Match(Report { ..doubles(), lineup, played_at: Moment.epoch() - gap })
     rule = broken_rule(with_pending_match(), "ann", state => state.matches.put("n", rematch))
-    expect rule
-      == if is_repeat { "a new match doesn't repeat a pending or confirmed one" } else { none }
+    expect rule == if is_repeat { no_repeats } else { none }
   }
 }
 
@@ -189,6 +190,89 @@ test "the history has the confirmed matches, and no others" {
 
   force_confirm(edit before, "cy")
   expect broken_rule(before, "cy", state => { _ = state.history.remove(slot_of_match) }) == rule
+}
+
+fn act_by(by: Str) -> Act { Act { by, at: Moment.epoch() } }
+
+fn appeal_by(by: Str) -> matches.Appeal {
+  matches.Appeal { act: act_by(by), reason: "we won", reply_by: Moment.epoch() + 1h }
+}
+
+// Appeals the match with none of the checks that a route makes.
+fn force_appeal(edit state: State, take appeal: matches.Appeal) {
+  _ = state.matches.update("m", entry => {
+    entry.appeal = appeal
+    entry.answer = none
+  })
+}
+
+fn with_rejection_by(player: Str) -> State {
+  var state = with_pending_match()
+  force_answer(edit state, player, :rejected)
+  state
+}
+
+fn appeal_against(player: Str) -> matches.Appeal {
+  matches.Appeal { ..appeal_by("ann"), rejected: act_by(player) }
+}
+
+// Di confirmed the doubles and then rejected them, and Ann has appealed.
+fn with_appeal() -> State {
+  var state = with_rejection_by("di")
+  force_appeal(edit state, appeal_against("di"))
+  state
+}
+
+const fair_answer = "an answer comes from one of the match's players, and stays"
+const fair_appeal = "an appeal comes from the reporter, and stays"
+
+test "an appeal comes from the reporter, and stays" {
+  pending = with_pending_match()
+  for user in ["ann", "bo", "cy", "ed"] {
+    for named in ["ann", user] {
+      rule = broken_rule(pending, user, state => force_appeal(edit state, appeal_by(named)))
+      expect rule == if user == "ann" { none } else { fair_appeal }
+    }
+  }
+
+  forged = appeal_against("cy")
+  expect broken_rule(pending, "ann", state => force_appeal(edit state, forged)) == fair_appeal
+
+  later = matches.Appeal { ..appeal_against("di"), reply_by: Moment.epoch() + 2h }
+  for altered in [some(later), appeal_by("ann"), none] {
+    expect broken_rule(with_appeal(), "ann", state => {
+      _ = state.matches.update("m", entry => { entry.appeal = altered })
+    }) == fair_appeal
+  }
+}
+
+test "another player's rejection moves to the appeal, and the reporter's is final" {
+  rejected = with_rejection_by("di")
+  expect is_allowed(rejected, "ann", state => force_appeal(edit state, appeal_against("di")))
+  for appeal in [appeal_by("ann"), appeal_against("cy")] {
+    expect broken_rule(rejected, "ann", state => force_appeal(edit state, appeal)) == fair_answer
+  }
+
+  expect broken_rule(with_rejection_by("ann"), "ann", state => {
+    force_appeal(edit state, appeal_against("ann"))
+  }) == fair_appeal
+
+  var appealed = with_appeal()
+  for player in ["ann", "bo", "cy", "di"] {
+    rule = broken_rule(appealed, player, state => force_answer(edit state, player, :rejected))
+    expect rule == if player == "ann" { none } else { fair_answer }
+  }
+
+  force_answer(edit appealed, "ann", :rejected)
+  expect broken_rule(appealed, "ann", state => force_appeal(edit state, appeal_against("di")))
+    == fair_answer
+}
+
+test "a revived match doesn't repeat another" {
+  var before = with_rejection_by("di")
+  before.matches.put("n", Match(Report { ..doubles(), played_at: Moment.epoch() - 1m }))
+  expect broken_rule(before, "ann", state => force_appeal(edit state, appeal_against("di")))
+    == no_repeats
 }
 
 fn set_voiding(edit state: State, voiding: Voiding?) {
