@@ -525,6 +525,83 @@ test "APPEAL_HOURS is a whole number from 0 to 720, and only applies to later ap
   })
 }
 
+// ## Replying to an appeal
+
+fn object(by: TestClient, id: Str) -> Reply {
+  by.post("/matches/{id}/object", `{"reason":"we never played"}`)
+}
+
+test "only the reporter appeals, and only the other players object, once each" {
+  with_server(() => {
+    (ann, bo, cy) = (sign_up("ann"), sign_up("bo"), sign_up("cy"))
+    id = report(ann, "ann", "bo", february(1))
+    expect refusal(object(bo, id)) == "409 not_appealed"
+    expect refusal(object(ann, id)) == "403 not_an_opponent"
+    expect refusal(appeal(cy, id)) == "403 not_your_match"
+    expect ann.post("/matches/{id}/appeal", `{"reason":" "}`).status() == 400
+    expect progress(get("/matches/{id}")) == "pending"
+
+    expect appeal(ann, id).json_at("appeal.objections") == "[]"
+    expect refusal(appeal(ann, id)) == "409 already_appealed"
+    expect refusal(object(ann, id)) == "403 not_an_opponent"
+    for outsider in [cy, log_in("ref")] {
+      expect refusal(object(outsider, id)) == "403 not_your_match"
+    }
+
+    expect bo.post("/matches/{id}/object", `{"reason":" "}`).status() == 400
+    wait(day * 4)
+    objected = object(bo, id)
+    expect progress(objected) == "appealed" and objected.int_at("appeal.objections.size") == 1
+    expect objected.text_at("appeal.objections.0.by") == "bo"
+    expect objected.text_at("appeal.objections.0.reason") == "we never played"
+    expect time_at(objected, "appeal.objections.0.at") > time_at(objected, "appeal.reply_by")
+    expect refusal(object(bo, id)) == "409 already_answered"
+
+    expect reject(ann, id).json_at("appeal") == objected.json_at("appeal")
+    expect refusal(object(bo, id)) == "409 not_appealed"
+  })
+}
+
+// Each step is earlier than the last if the clock is set back, and that mustn't matter.
+test "an appealed match counts once everyone who disputed it has confirmed it" {
+  step_back = each(0s, 30s, 1h)
+  with_server(() => {
+    [ann, bo, cy, di] = ["ann", "bo", "cy", "di"].map(name => sign_up(name)) else never
+    id = report(ann, "ann bo", "cy di", february(1))
+    expect confirm(cy, id).status() == 200
+    move_clock(-step_back)
+    expect reject(cy, id).status() == 200 and waiting(appeal(ann, id)) == "cy di"
+    early = confirm(di, id)
+    expect progress(early) == "appealed cy di" and waiting(early) == "cy"
+    expect refusal(confirm(di, id)) == "409 already_answered"
+    for winner in [ann, bo] { expect refusal(confirm(winner, id)) == "403 not_an_opponent" }
+    expect waiting(object(bo, id)) == "bo cy"
+    move_clock(-step_back)
+    expect waiting(confirm(cy, id)) == "bo" and ratings() == [1500, 1500, 1500, 1500]
+
+    confirmed = confirm(bo, id)
+    expect progress(confirmed) == "confirmed cy di cy bo" and waiting(confirmed) is none
+    expect confirmed.text_at("answered.by") == "bo"
+    expect confirmed.text_at("appeal.rejected.by") == "cy"
+    expect listed("/matches/{id}/revisions", "cause") == ["confirmed"]
+    expect ratings() == [1516, 1516, 1484, 1484]
+  })
+}
+
+test "an objection takes back a confirmation, even if the clock was set back" {
+  step_back = each(0s, 30s, 1h)
+  with_server(() => {
+    [ann, _, cy, di] = ["ann", "bo", "cy", "di"].map(name => sign_up(name)) else never
+    id = report(ann, "ann bo", "cy di", february(1))
+    expect appeal(ann, id).status() == 200 and waiting(confirm(cy, id)) == "di"
+    move_clock(-step_back)
+    expect waiting(object(cy, id)) == "cy di" and waiting(confirm(di, id)) == "cy"
+    move_clock(-step_back)
+    start([])
+    expect progress(confirm(cy, id)) == "confirmed cy di cy"
+  })
+}
+
 // ## Retiring a referee
 
 fn try_login(name: Str) -> Reply { anonymous().post("/login", credentials(name)) }
@@ -1059,6 +1136,7 @@ test "someone who has logged out can't write" {
     expect bo.post("/matches", result("bo", "ann", february(2))).status() == 401
     expect confirm(bo, id).status() == 401 and reject(bo, id).status() == 401
     expect void(referee, id).status() == 401 and appeal(bo, id).status() == 401
+    expect object(bo, id).status() == 401
   })
 }
 

@@ -16,6 +16,7 @@ pub fn add_routes(edit router: http.Router<Text>) {
   router.write("POST /matches", report)
   router.write("POST /matches/:id/reject", reject)
   router.write("POST /matches/:id/appeal", appeal)
+  router.write("POST /matches/:id/object", object)
 
   // These may replay the whole history in one change. So they can compute for as long as a request
   // may last, and only the process's own limit bounds their memory.
@@ -26,8 +27,16 @@ pub fn add_routes(edit router: http.Router<Text>) {
 }
 
 data ActView is Json { by: Text, at: Moment }
-data VoidingView is Json { by: Text, at: Moment, reason: Text }
-data AppealView is Json { by: Text, at: Moment, reason: Text, reply_by: Moment, rejected: ActView? }
+data ReasonedView is Json { by: Text, at: Moment, reason: Text }
+
+data AppealView is Json {
+  by: Text,
+  at: Moment,
+  reason: Text,
+  reply_by: Moment,
+  rejected: ActView?,
+  objections: List<ReasonedView>,
+}
 
 data MatchView is Json {
   id: Text,
@@ -41,7 +50,7 @@ data MatchView is Json {
   waiting_for: List<Text>?,
   answered: ActView?,
   appeal: AppealView?,
-  voided: VoidingView?,
+  voided: ReasonedView?,
   points: Int?,  // only while it counts
 }
 
@@ -54,6 +63,10 @@ fn appeal_view(state: State, lodged: Appeal) -> AppealView {
     reason: lodged.reason,
     reply_by: lodged.reply_by,
     rejected: lodged.rejected.map(act => act_view(state, act)),
+    objections: lodged.replies.filter_map(reply => {
+      :objection(reason) = reply.kind else return none
+      ReasonedView { by: state.name_of(reply.act.by), at: reply.act.at, reason }
+    }),
   }
 }
 
@@ -73,7 +86,7 @@ fn view(state: State, id: Str) -> MatchView {
     answered: entry.answer.map(answer => act_view(state, answer.act)),
     appeal: entry.appeal.map(lodged => appeal_view(state, lodged)),
     voided: entry.voiding.map(voiding => {
-      VoidingView { by: voiding.referee_name, at: voiding.at, reason: voiding.reason }
+      ReasonedView { by: voiding.referee_name, at: voiding.at, reason: voiding.reason }
     }),
     points: state.history.rows.get((played_at, id))?.points,
   }
@@ -163,6 +176,13 @@ fn appeal(caller: SignedIn<Text>, request: Request, id: Str, grounds: Grounds) -
   time_to_reply = settings.Given<AppealSettings>.get().time_to_reply
   database.write(request, caller, (state, tx) => {
     state.add_appeal(edit tx, id, grounds.reason, time_to_reply)
+    http.json_of(200, view(state, id))
+  })
+}
+
+fn object(caller: SignedIn<Text>, request: Request, id: Str, grounds: Grounds) -> Response {
+  database.write(request, caller, (state, tx) => {
+    state.add_objection(edit tx, id, grounds.reason)
     http.json_of(200, view(state, id))
   })
 }

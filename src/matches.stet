@@ -29,19 +29,30 @@ pub type Reason = Text
 
 pub data Voiding { referee_name: Text, at: Moment, reason: Reason }
 
+// What a player said of an appealed match.
+pub data Reply { kind: ReplyKind, act: Act }
+pub type ReplyKind = confirmation | objection(Reason)
+
 // The reporter's request that a referee make the match count.
 pub data Appeal {
   act: Act,
   reason: Reason,
   reply_by: Moment,
   rejected: Act? = none,  // the rejection that it's against, unless the match was pending
+  // These share a list because their order says who agrees, and a clock can be set back. It leaves
+  // out the confirmation that made the match count.
+  replies: List<Reply> = [],
+}
+
+fn Appeal.has_objection_by(self, player: Str) -> Bool {
+  @replies.any(reply => reply.act.by == player and reply.kind is :objection(_))
 }
 
 pub data Match {
   report: Report,
   answer: Answer? = none,  // the confirmation that made it count, or a rejection that stands
   voiding: Voiding? = none,
-  early_confirmations: List<Act> = [],  // those that weren't yet enough to make it count
+  early_confirmations: List<Act> = [],  // those that left it pending
   appeal: Appeal? = none,
 }
 
@@ -58,8 +69,13 @@ pub fn Match.status(self) -> Status {
 
 // In the order given.
 pub fn Match.confirmations(self) -> List<Act> {
-  if @answer is some(Answer { verdict: :confirmed, act }) { return @early_confirmations + [act] }
-  @early_confirmations
+  var acts = copy @early_confirmations
+  if @appeal is some(appeal) {
+    acts.append(appeal.replies.filter(reply => reply.kind is :confirmation).map(reply => reply.act))
+  }
+
+  if @answer is some(Answer { verdict: :confirmed, act }) { acts.push(act) }
+  acts
 }
 
 // Who is holding it up, in the report's order. It's none if the match is settled.
@@ -79,9 +95,18 @@ fn Match.needs_word_of(self, player: Str) -> Bool {
 
 type Stance = agrees | disputes | silent
 
+// Where a player stands on a match that's pending or appealed.
 fn Match.stance_of(self, player: Str) -> Stance {
-  if @appeal is some(appeal) and appeal.rejected?.by == player { return :disputes }
-  if @has_word_of(player) { :agrees } else { :silent }
+  if @appeal is some(appeal) {
+    if appeal.replies.last_where(reply => reply.act.by == player) is some(latest) {
+      return if latest.kind is :confirmation { :agrees } else { :disputes }
+    }
+
+    if appeal.rejected?.by == player { return :disputes }
+  }
+
+  has_agreed = @report.reported.by == player or @early_confirmations.any(act => act.by == player)
+  if has_agreed { :agrees } else { :silent }
 }
 
 pub fn Match.new(take report: Report) -> Match {
@@ -97,26 +122,40 @@ pub fn Match.new(take report: Report) -> Match {
   Match { report }
 }
 
-// Any player may reject a pending match, which is also how its reporter takes back a mistake.
-// Once it's appealed, only the reporter may.
 pub fn Match.add_answer(edit self, take answer: Answer) {
-  player = answer.act.by
-  @report.check_played(player)
-  if answer.verdict is :confirmed and not @report.may_confirm(player) {
+  @report.check_played(answer.act.by)
+  match answer.verdict {
+    :confirmed => @confirm(answer.act)
+    :rejected => @reject(answer.act)
+  }
+}
+
+fn Match.confirm(edit self, take act: Act) {
+  is_awaited = @status() is :appealed and @needs_word_of(act.by)
+  if not (is_awaited or @report.may_confirm(act.by)) {
     fail error.forbidden("The other side has to confirm this match.", code: "not_an_opponent")
   }
 
-  is_withdrawal = @status() is :appealed and player == @report.reported.by
-  if @status() is not :pending and not is_withdrawal { fail already(@status()) }
-  if answer.verdict is :confirmed and @has_word_of(player) {
+  if @status() is not :pending | :appealed { fail already(@status()) }
+  if @stance_of(act.by) is :agrees {
     fail error.conflict("You've already confirmed this match.", code: "already_answered")
   }
 
-  if answer.verdict is :rejected or @counts_with_word_of(player) {
-    @answer = answer
+  if @counts_with_word_of(act.by) {
+    @answer = Answer { verdict: :confirmed, act }
+  } else if edit @appeal is some(appeal) {
+    appeal.replies.push(Reply { kind: :confirmation, act })
   } else {
-    @early_confirmations.push(answer.act)
+    @early_confirmations.push(act)
   }
+}
+
+// Any player may reject a pending match, which is also how its reporter takes back a mistake.
+// Once it's appealed, only the reporter may.
+fn Match.reject(edit self, take act: Act) {
+  is_withdrawal = @status() is :appealed and act.by == @report.reported.by
+  if @status() is not :pending and not is_withdrawal { fail already(@status()) }
+  @answer = Answer { verdict: :rejected, act }
 }
 
 fn Report.check_played(self, player: Str) {
@@ -130,13 +169,11 @@ fn Report.may_confirm(self, player: Str) -> Bool {
     or (@lineup.losers.has(player) and player != @reported.by)
 }
 
-fn Match.has_word_of(self, player: Str) -> Bool {
-  @report.reported.by == player or @early_confirmations.any(act => act.by == player)
-}
-
 fn Match.counts_with_word_of(self, player: Str) -> Bool {
-  @report.lineup.losers.all(loser => loser == player or @has_word_of(loser))
-    and @report.lineup.winners.any(winner => winner == player or @has_word_of(winner))
+  Lineup { winners, losers } = @report.lineup
+  losers.all(loser => loser == player or @stance_of(loser) is :agrees)
+    and winners.any(winner => winner == player or @stance_of(winner) is :agrees)
+    and winners.all(winner => winner == player or @stance_of(winner) is not :disputes)
 }
 
 pub fn Match.add_appeal(edit self, take act: Act, take reason: Reason, time_to_reply: Duration) {
@@ -150,6 +187,27 @@ pub fn Match.add_appeal(edit self, take act: Act, take reason: Reason, time_to_r
   if not is_held_up or @appeal is not none { fail already(@status()) }
   @appeal = Appeal { act, reason, reply_by: act.at + time_to_reply, rejected }
   @answer = none
+}
+
+pub fn Match.add_objection(edit self, take act: Act, take reason: Reason) {
+  @report.check_played(act.by)
+  if act.by == @report.reported.by {
+    fail error.forbidden("You can't object to your own report.", code: "not_an_opponent")
+  }
+
+  @check_appealed()
+  edit appeal = @appeal else never
+  if appeal.has_objection_by(act.by) {
+    fail error.conflict("You've already objected to this match.", code: "already_answered")
+  }
+
+  appeal.replies.push(Reply { kind: :objection(reason), act })
+}
+
+fn Match.check_appealed(self) {
+  if @status() is not :appealed {
+    fail error.conflict("This match isn't under appeal.", code: "not_appealed")
+  }
 }
 
 pub fn Match.void(edit self, take voiding: Voiding) {

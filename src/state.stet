@@ -5,7 +5,7 @@ import server/saved_state { Tx }
 import server/store
 import ./elo { Lineup }
 import ./history { History, Rewrite, Slot }
-import ./matches { Act, Answer, Games, Match, Reason, Report, Verdict, Voiding }
+import ./matches { Act, Answer, Appeal, Games, Match, Reason, Report, Verdict, Voiding }
 import ./tracing { Trace }
 
 pub data Player { name: Text }
@@ -151,6 +151,12 @@ pub fn State.add_appeal(edit self, edit tx: Tx, id: Str, reason: Reason, time_to
   @matches.put(id, entry)
 }
 
+pub fn State.add_objection(edit self, edit tx: Tx, id: Str, reason: Reason) {
+  var entry = error.found(@matches.get(id))
+  entry.add_objection(act_of(tx), reason)
+  @matches.put(id, entry)
+}
+
 pub const referee_role = 1
 
 pub fn State.void(edit self, edit tx: Tx, id: Str, reason: Reason) {
@@ -232,11 +238,13 @@ pub State is saved_state.Stored {
     proved require kept_answers
 
     appeals_are_fair = after.matches.all_changes(before.matches, (_, was, now) => {
-      was?.appeal == now?.appeal
-        or (was is some(earlier) and now is some(entry) and is_fair_appeal(earlier, entry, tx))
+      if was?.appeal == now?.appeal { return true }
+      (some(earlier), some(entry)) = (was, now) else return false
+      is_fair_appeal(earlier, entry, tx) or is_fair_reply(earlier, entry, tx)
     })
 
-    kept_appeals = tx.keeps_rule("an appeal comes from the reporter, and stays", appeals_are_fair)
+    kept_appeals =
+      tx.keeps_rule("an appeal comes from the reporter, and is only added to", appeals_are_fair)
     proved require kept_appeals
 
     confirmations_are_fair = after.matches.all_changes(before.matches, (_, was, now) => {
@@ -257,14 +265,16 @@ pub State is saved_state.Stored {
     all_have_agreed = after.matches.all_changes(before.matches, (_, was, now) => {
       entry = now else return true
       match entry.status() {
-        :pending => not is_agreed(entry)
+        :pending | :appealed => not is_agreed(entry)
         :confirmed => was?.status() == :confirmed or is_agreed(entry)
-        :appealed | :rejected | :voided => true
+        :rejected | :voided => true
       }
     })
 
-    kept_agreement =
-      tx.keeps_rule("a match counts once every loser and a winner have agreed", all_have_agreed)
+    kept_agreement = tx.keeps_rule(
+      "a match counts once every loser and a winner agree, and nobody disputes it",
+      all_have_agreed,
+    )
     proved require kept_agreement
 
     voids_are_final = after.matches.all_changes(before.matches, (_, was, now) => {
@@ -335,21 +345,68 @@ fn is_fair_appeal(was: Match, now: Match, tx: Tx) -> Bool {
     and tx.user_id == was.report.reported.by
     and appeal.rejected == was.answer?.act
     and appeal.rejected?.by != tx.user_id
+    and appeal.replies.is_empty()
+}
+
+// Who may confirm is left to the rule on confirmations.
+fn is_fair_reply(was: Match, now: Match, tx: Tx) -> Bool {
+  Report { lineup, reported, .. } = was.report
+  (some(earlier), some(appeal)) = (was.appeal, now.appeal) else return false
+  reply = appeal.replies.last() else return false
+  may_object =
+    lineup.has(tx.user_id) and tx.user_id != reported.by and not has_objected(earlier, tx.user_id)
+  was.status() is :appealed
+    and appeal == Appeal { ..earlier, replies: earlier.replies + [reply] }
+    and reply.act == act_of(tx)
+    and (reply.kind is :confirmation or may_object)
+}
+
+fn has_objected(appeal: Appeal, player: Str) -> Bool {
+  appeal.replies.any(reply => reply.act.by == player and reply.kind is not :confirmation)
 }
 
 fn may_confirm(entry: Match, user_id: Str) -> Bool {
   Report { lineup, reported, .. } = entry.report
-  entry.status() is :pending
+  if entry.status() is :appealed and is_awaited(entry, user_id) { return true }
+  entry.status() is :pending | :appealed
     and lineup.has(user_id)
     and user_id != reported.by
     and not (lineup.winners.has(user_id) and lineup.winners.has(reported.by))
     and entry.confirmations().all(act => act.by != user_id)
 }
 
+// Whether the last thing that a player said of a match was for it, or none if they said nothing.
+fn is_in_favor(entry: Match, player: Str) -> Bool? {
+  if entry.answer is some(Answer { verdict, act }) and act.by == player {
+    return verdict is :confirmed
+  }
+
+  if entry.appeal is some(Appeal { replies, rejected, .. }) {
+    if replies.find_last_where(reply => reply.act.by == player) is some(at) {
+      return replies[at].kind is :confirmation
+    }
+
+    if rejected?.by == player { return false }
+  }
+
+  supporters = [entry.report.reported.by] + entry.early_confirmations.map(act => act.by)
+  if supporters.has(player) { true } else { none }
+}
+
+fn has_agreed(entry: Match, player: Str) -> Bool { is_in_favor(entry, player) == true }
+
+fn is_awaited(entry: Match, player: Str) -> Bool {
+  lineup = entry.report.lineup
+  (lineup.losers.has(player) and not has_agreed(entry, player))
+    or (lineup.winners.has(player) and not lineup.winners.any(id => has_agreed(entry, id)))
+    or (lineup.has(player) and is_in_favor(entry, player) == false)
+}
+
 fn is_agreed(entry: Match) -> Bool {
-  Report { lineup, reported, .. } = entry.report
-  agreed = [reported.by] + entry.confirmations().map(act => act.by)
-  lineup.losers.all(id => agreed.has(id)) and lineup.winners.any(id => agreed.has(id))
+  Lineup { winners, losers } = entry.report.lineup
+  losers.all(id => has_agreed(entry, id))
+    and winners.any(id => has_agreed(entry, id))
+    and winners.all(id => is_in_favor(entry, id) != false)
 }
 
 // What a change did to the history, going by its rows alone: the slots where a match came or went,

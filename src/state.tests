@@ -169,15 +169,16 @@ test "a confirmation comes from a player who may give it, and stays" {
   expect broken_rule(before, "cy", state => force_early_confirmation(edit state, "cy")) == rule
 }
 
+const all_agree = "a match counts once every loser and a winner agree, and nobody disputes it"
+
 test "a match counts once every loser and a winner have agreed" {
-  rule = "a match counts once every loser and a winner have agreed"
   for (reporter, player) in [("ann", "cy"), ("ann", "di"), ("cy", "ann"), ("cy", "di")] {
     fresh = with_match(Match(doubles_reported_by(reporter)))
-    expect broken_rule(fresh, player, state => force_confirm(edit state, player)) == rule
+    expect broken_rule(fresh, player, state => force_confirm(edit state, player)) == all_agree
   }
 
   before = with_pending_match()
-  expect broken_rule(before, "cy", state => force_early_confirmation(edit state, "cy")) == rule
+  expect broken_rule(before, "cy", state => force_early_confirmation(edit state, "cy")) == all_agree
 }
 
 test "the history has the confirmed matches, and no others" {
@@ -194,12 +195,12 @@ test "the history has the confirmed matches, and no others" {
 
 fn act_by(by: Str) -> Act { Act { by, at: Moment.epoch() } }
 
-fn appeal_by(by: Str) -> matches.Appeal {
-  matches.Appeal { act: act_by(by), reason: "we won", reply_by: Moment.epoch() + 1h }
+fn appeal_by(by: Str) -> Appeal {
+  Appeal { act: act_by(by), reason: "we won", reply_by: Moment.epoch() + 1h }
 }
 
 // Appeals the match with none of the checks that a route makes.
-fn force_appeal(edit state: State, take appeal: matches.Appeal) {
+fn force_appeal(edit state: State, take appeal: Appeal) {
   _ = state.matches.update("m", entry => {
     entry.appeal = appeal
     entry.answer = none
@@ -212,9 +213,7 @@ fn with_rejection_by(player: Str) -> State {
   state
 }
 
-fn appeal_against(player: Str) -> matches.Appeal {
-  matches.Appeal { ..appeal_by("ann"), rejected: act_by(player) }
-}
+fn appeal_against(player: Str) -> Appeal { Appeal { ..appeal_by("ann"), rejected: act_by(player) } }
 
 // Di confirmed the doubles and then rejected them, and Ann has appealed.
 fn with_appeal() -> State {
@@ -224,7 +223,7 @@ fn with_appeal() -> State {
 }
 
 const fair_answer = "an answer comes from one of the match's players, and stays"
-const fair_appeal = "an appeal comes from the reporter, and stays"
+const fair_appeal = "an appeal comes from the reporter, and is only added to"
 
 test "an appeal comes from the reporter, and stays" {
   pending = with_pending_match()
@@ -238,7 +237,7 @@ test "an appeal comes from the reporter, and stays" {
   forged = appeal_against("cy")
   expect broken_rule(pending, "ann", state => force_appeal(edit state, forged)) == fair_appeal
 
-  later = matches.Appeal { ..appeal_against("di"), reply_by: Moment.epoch() + 2h }
+  later = Appeal { ..appeal_against("di"), reply_by: Moment.epoch() + 2h }
   for altered in [some(later), appeal_by("ann"), none] {
     expect broken_rule(with_appeal(), "ann", state => {
       _ = state.matches.update("m", entry => { entry.appeal = altered })
@@ -273,6 +272,71 @@ test "a revived match doesn't repeat another" {
   before.matches.put("n", Match(Report { ..doubles(), played_at: Moment.epoch() - 1m }))
   expect broken_rule(before, "ann", state => force_appeal(edit state, appeal_against("di")))
     == no_repeats
+}
+
+const objection = matches.ReplyKind.objection("we didn't play")
+
+fn edit_appeal(edit state: State, alter: fn(edit Appeal)) {
+  _ = state.matches.update("m", entry => {
+    if edit entry.appeal is some(appeal) { alter(edit appeal) }
+  })
+}
+
+fn force_reply(edit state: State, by: Str, kind: matches.ReplyKind) {
+  edit_appeal(edit state, appeal => appeal.replies.push(matches.Reply { kind, act: act_by(by) }))
+}
+
+test "an objection comes once from a player who isn't the reporter, and stays in its place" {
+  var before = with_appeal()
+  for player in ["ann", "bo", "cy", "di", "ed"] {
+    expect broken_rule(before, player, state => force_reply(edit state, player, objection))
+      == if player is "ann" | "ed" { fair_appeal } else { none }
+  }
+
+  expect broken_rule(before, "bo", state => force_reply(edit state, "cy", objection)) == fair_appeal
+  expect broken_rule(with_pending_match(), "ann", state => {
+    force_appeal(edit state, appeal_by("ann"))
+    force_reply(edit state, "cy", objection)
+  }) == fair_appeal
+
+  force_reply(edit before, "cy", :confirmation)
+  force_reply(edit before, "cy", objection)
+  expect broken_rule(before, "cy", state => force_reply(edit state, "cy", objection)) == fair_appeal
+  expect broken_rule(before, "cy", state => edit_appeal(edit state, it => it.replies.reverse()))
+    == fair_appeal
+  expect broken_rule(before, "cy", state => edit_appeal(edit state, it => it.replies.truncate(1)))
+    == fair_appeal
+
+  force_answer(edit before, "ann", :rejected)
+  expect broken_rule(before, "di", state => force_reply(edit state, "di", objection)) == fair_appeal
+}
+
+test "an appealed match can only be confirmed again by someone whom it's waiting for" {
+  var before = with_appeal()
+  for player in ["ann", "bo", "cy", "di", "ed"] {
+    expect is_allowed(before, player, state => force_reply(edit state, player, :confirmation))
+      == (player is "cy" | "di")
+  }
+
+  force_reply(edit before, "bo", objection)
+  force_reply(edit before, "di", :confirmation)
+  expect is_allowed(before, "bo", state => force_reply(edit state, "bo", :confirmation))
+  expect not is_allowed(before, "di", state => force_reply(edit state, "di", :confirmation))
+}
+
+test "a confirmation is no agreement once its player has rejected or objected" {
+  var before = with_appeal()
+  expect broken_rule(before, "cy", state => force_confirm(edit state, "cy")) == all_agree
+  force_reply(edit before, "di", :confirmation)
+  expect is_allowed(before, "cy", state => force_confirm(edit state, "cy"))
+  expect broken_rule(before, "cy", state => force_reply(edit state, "cy", :confirmation))
+    == all_agree
+
+  for player in ["bo", "di"] {
+    var disputed = copy before
+    force_reply(edit disputed, player, objection)
+    expect broken_rule(disputed, "cy", state => force_confirm(edit state, "cy")) == all_agree
+  }
 }
 
 fn set_voiding(edit state: State, voiding: Voiding?) {
