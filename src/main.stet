@@ -4,8 +4,10 @@
 // - A rating differs from a full replay of the confirmed matches. history.stet proves that of each
 //   edit, and `State.rules` of every route.
 // - A match makes or destroys points. The claims in elo.stet rule that out.
-// - A match counts without the word of every loser and a winner, is altered, or is voided by a
-//   player. `State.rules` refuses those, whichever route tries.
+// - A match counts as the loss of someone who hasn't agreed, unless a referee upheld it after
+//   they'd objected or `reply_by` had come. `State.rules` refuses that, whichever route tries.
+// - A player upholds or voids a match, or its report, a confirmation, a rejection, its appeal, an
+//   objection or a ruling is altered or lost. `State.rules` refuses those too.
 // - One match counts twice. `State.rules` refuses a new one, or the appeal of a rejected one, if
 //   its players already have a pending, appealed or confirmed match less than 5 minutes from it.
 // - A retired referee changes something. Their account is disabled before any request is served,
@@ -18,7 +20,7 @@
 //   unless a revision names its match and the changed ratings. That's also proved of every route,
 //   and so are the chains, by the claims in tracing.stet.
 // - An edit replays a match that it didn't affect. See the claims of `History.insert` and `remove`.
-// - A confirmation, a void or a ranking is refused because the history is long. Those routes have
+// - A confirmation, a ruling or a ranking is refused because the history is long. Those routes have
 //   higher limits than the rest, which main.tests and slow/long_history.py try.
 
 import cores

@@ -368,7 +368,7 @@ test "the matches that are waiting for a player can be listed, with the other fi
   })
 }
 
-// ## Voiding
+// ## Ruling
 
 fn void(by: TestClient, id: Str) -> Reply {
   by.post("/matches/{id}/void", `{"reason":"a friendly"}`)
@@ -585,6 +585,7 @@ test "an appealed match counts once everyone who disputed it has confirmed it" {
     expect confirmed.text_at("appeal.rejected.by") == "cy"
     expect listed("/matches/{id}/revisions", "cause") == ["confirmed"]
     expect ratings() == [1516, 1516, 1484, 1484]
+    expect refusal(uphold(log_in("ref"), id)) == "409 not_appealed"
   })
 }
 
@@ -602,6 +603,110 @@ test "an objection takes back a confirmation, even if the clock was set back" {
   })
 }
 
+// ## Upholding
+
+fn uphold(by: TestClient, id: Str) -> Reply {
+  by.post("/matches/{id}/uphold", `{"reason":"I saw it"}`)
+}
+
+test "a referee upholds an appeal once the loser has objected, and can still void it" {
+  with_server(() => {
+    (ann, bo, referee) = (sign_up("ann"), sign_up("bo"), log_in("ref"))
+    id = report(ann, "ann", "bo", february(1))
+    expect refusal(uphold(referee, id)) == "409 not_appealed"
+    expect reject(bo, id).status() == 200 and appeal(ann, id).status() == 200
+    expect refusal(uphold(referee, id)) == "409 too_soon"
+    objected = object(bo, id)
+
+    start([])
+    expect uphold(ann, id).status() == 403 and uphold(anonymous(), id).status() == 401
+    expect referee.post("/matches/{id}/uphold", `{"reason":" "}`).status() == 400
+    upheld = uphold(referee, id)
+    expect progress(upheld) == "confirmed" and upheld.int_at("points") == 16
+    expect upheld.text_at("upheld.by") == "ref" and upheld.text_at("upheld.reason") == "I saw it"
+    expect not upheld.contains(`"answered"`) and waiting(upheld) is none
+    expect listed("/matches/{id}/revisions", "cause") == ["upheld"] and ratings() == [1516, 1484]
+    expect listed("/matches?status=confirmed", "id") == [id]
+    expect refusal(uphold(referee, id)) == "409 not_appealed"
+    for reply in [confirm(bo, id), reject(ann, id), appeal(ann, id)] {
+      expect refusal(reply) == "409 already_confirmed"
+    }
+
+    voided = void(referee, id)
+    expect progress(voided) == "voided" and ratings() == [1500, 1500]
+    expect voided.json_at("appeal") == objected.json_at("appeal")
+    expect voided.json_at("upheld") == upheld.json_at("upheld")
+    expect refusal(uphold(referee, id)) == "409 not_appealed"
+  })
+}
+
+test "an upheld match is slotted into history, and traced like any other" {
+  with_server(() => {
+    start(["APPEAL_HOURS=0"])
+    club = club_of("ann bo cy")
+    ignored = report(club["ann"], "ann", "bo", "2027-01-04T12:00:00Z")
+    later = play(club, "bo", "cy", "2027-01-05T12:00:00Z")
+    expect progress(appeal(club["ann"], ignored)) == "appealed" and ratings()[0] == 1500
+    expect uphold(log_in("ref"), ignored).status() == 200 and ratings() == [1516, 1501, 1483]
+
+    path = "/players/cy/revisions?limit=1"
+    expect listed(path, "cause") == ["upheld"] and numbers(path, "chain.size") == [1]
+    expect rows_of(path, "chain.0.match_id chain.0.carried_by") == ["{later} bo"]
+    expect rows_of(path, "chain.0.points_before chain.0.points_after") == ["16 17"]
+  })
+}
+
+test "before reply_by, everyone whom the match is waiting for has to have objected" {
+  with_server(() => {
+    [ann, bo, cy, di] = ["ann", "bo", "cy", "di"].map(name => sign_up(name)) else never
+    referee = log_in("ref")
+    id = report(cy, "ann bo", "cy di", february(1))
+    expect waiting(get("/matches/{id}")) == "ann bo di" and waiting(confirm(ann, id)) == "di"
+    expect appeal(cy, id).status() == 200
+
+    start(["APPEAL_HOURS=0"])
+    expect refusal(uphold(referee, id)) == "409 too_soon"
+    expect waiting(object(ann, id)) == "ann bo di" and object(di, id).status() == 200
+    expect refusal(uphold(referee, id)) == "409 too_soon"
+    expect waiting(confirm(bo, id)) == "ann di"
+    expect uphold(referee, id).status() == 200 and ratings() == [1516, 1516, 1484, 1484]
+  })
+}
+
+test "an ignored appeal can be upheld once reply_by has come, but doesn't count by itself" {
+  with_server(() => {
+    (ann, _, referee) = (sign_up("ann"), sign_up("bo"), log_in("ref"))
+    id = report(ann, "ann", "bo", february(1))
+    wait(day * 4)
+    expect appeal(ann, id).status() == 200
+    wait(72h - 1m)
+    expect refusal(uphold(referee, id)) == "409 too_soon"
+    wait(1m)
+    expect progress(get("/matches/{id}")) == "appealed" and ratings() == [1500, 1500]
+    upheld = uphold(referee, id)
+    expect time_at(upheld, "upheld.at") >= time_at(upheld, "appeal.reply_by")
+    expect ratings() == [1516, 1484]
+  })
+}
+
+test "when an appeal is upheld, confirmed and withdrawn at once, only one of those happens" {
+  with_server(() => {
+    (ann, bo, referee) = (sign_up("ann"), sign_up("bo"), log_in("ref"))
+    id = report(ann, "ann", "bo", february(1))
+    expect appeal(ann, id).status() == 200 and object(bo, id).status() == 200
+    statuses = simulate(only: [], () => tasks.map_index(3, i => match i {
+      0 => uphold(referee, id).status()
+      1 => confirm(bo, id).status()
+      else => reject(ann, id).status()
+    }))
+
+    expect statuses.sorted() == [200, 409, 409]
+    causes = listed("/matches/{id}/revisions", "cause").join(" ")
+    expect causes == ["upheld", "confirmed", ""][statuses.find(200) else never]
+    expect ratings()[0] == if statuses[2] == 200 { 1500 } else { 1516 }
+  })
+}
+
 // ## Retiring a referee
 
 fn try_login(name: Str) -> Reply { anonymous().post("/login", credentials(name)) }
@@ -613,7 +718,7 @@ test "a retired referee stays out, and their voids stand" {
     expect void(referee, first).status() == 200
 
     start(["RETIRE_REFEREE=REF", "REFEREE_NAME=ref2"])
-    expect void(referee, second).status() == 401
+    expect void(referee, second).status() == 401 and uphold(referee, second).status() == 401
     expect refusal(try_login("ref")) == "403 shut_out"
     expect void(log_in("ref2"), second).status() == 200
     expect listed("/matches", "voided.by") == ["ref2", "ref"]
@@ -1117,6 +1222,13 @@ test "every route works on a history that's too long for an ordinary request to 
     expect_ranking_after(season)
     expect numbers("/matches/{late}/revisions", "replayed").all(count => count > 1400)
 
+    disputed = report(club["gus"], "gus", "ann", february(1))
+    expect appeal(club["gus"], disputed).status() == 200
+    expect object(club["ann"], disputed).status() == 200
+    expect uphold(log_in("ref"), disputed).status() == 200
+    expect_ranking_after([Played { winners: ["gus"], losers: ["ann"] }] + season)
+    expect get("/matches/{disputed}/revisions").int_at("items.0.replayed") > 1400
+
     for path in [
       "/matches", "/matches?player=ann&status=pending", "/matches?waiting_for=ann", "/players",
       "/players/ann/history", "/players/ann/revisions",
@@ -1136,7 +1248,7 @@ test "someone who has logged out can't write" {
     expect bo.post("/matches", result("bo", "ann", february(2))).status() == 401
     expect confirm(bo, id).status() == 401 and reject(bo, id).status() == 401
     expect void(referee, id).status() == 401 and appeal(bo, id).status() == 401
-    expect object(bo, id).status() == 401
+    expect object(bo, id).status() == 401 and uphold(referee, id).status() == 401
   })
 }
 
@@ -1150,6 +1262,13 @@ fn set_up_customer(name: Str) -> Customer {
   (referee, mistake) = (log_in("ref"), report(player, name, rival_name, february(2)))
   _ = confirm(rival, mistake)
   _ = void(referee, mistake)
+  for date in [5, 6] {
+    disputed = report(player, name, rival_name, february(date))
+    _ = appeal(player, disputed)
+    _ = object(rival, disputed)
+    if date == 5 { _ = uphold(referee, disputed) }
+  }
+
   Customer { people: [player, rival], staff: [referee] }
 }
 

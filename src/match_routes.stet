@@ -6,7 +6,7 @@ import system
 import server/http { Anyone, Created, Request, Response, SignedIn, Staff }
 import server/verbs { Verbs }
 import ./elo { Lineup }
-import ./matches { Act, Appeal, Games, Match, Reason, Status, Verdict }
+import ./matches { Act, Appeal, Games, Match, Reason, Ruling, Status, Verdict }
 import ./paging { Page, PageSize }
 import ./state { database, State }
 
@@ -22,6 +22,7 @@ pub fn add_routes(edit router: http.Router<Text>) {
   // may last, and only the process's own limit bounds their memory.
   router.with(http.Options { cpu: 30s, memory: system.no_limit }, group => {
     group.write("POST /matches/:id/confirm", confirm)
+    group.write("POST /matches/:id/uphold", uphold)
     group.write("POST /matches/:id/void", void)
   })
 }
@@ -50,11 +51,16 @@ data MatchView is Json {
   waiting_for: List<Text>?,
   answered: ActView?,
   appeal: AppealView?,
+  upheld: ReasonedView?,
   voided: ReasonedView?,
   points: Int?,  // only while it counts
 }
 
 fn act_view(state: State, act: Act) -> ActView { ActView { by: state.name_of(act.by), at: act.at } }
+
+fn ruling_view(ruling: Ruling) -> ReasonedView {
+  ReasonedView { by: ruling.referee_name, at: ruling.at, reason: ruling.reason }
+}
 
 fn appeal_view(state: State, lodged: Appeal) -> AppealView {
   AppealView {
@@ -85,9 +91,8 @@ fn view(state: State, id: Str) -> MatchView {
     waiting_for: entry.waiting_for().map(players => state.names_of(players)),
     answered: entry.answer.map(answer => act_view(state, answer.act)),
     appeal: entry.appeal.map(lodged => appeal_view(state, lodged)),
-    voided: entry.voiding.map(voiding => {
-      ReasonedView { by: voiding.referee_name, at: voiding.at, reason: voiding.reason }
-    }),
+    upheld: entry.upholding.map(ruling_view),
+    voided: entry.voiding.map(ruling_view),
     points: state.history.rows.get((played_at, id))?.points,
   }
 }
@@ -183,6 +188,13 @@ fn appeal(caller: SignedIn<Text>, request: Request, id: Str, grounds: Grounds) -
 fn object(caller: SignedIn<Text>, request: Request, id: Str, grounds: Grounds) -> Response {
   database.write(request, caller, (state, tx) => {
     state.add_objection(edit tx, id, grounds.reason)
+    http.json_of(200, view(state, id))
+  })
+}
+
+fn uphold(referee: Staff<Text>, request: Request, id: Str, grounds: Grounds) -> Response {
+  database.write(request, referee, (state, tx) => {
+    state.uphold(edit tx, id, grounds.reason)
     http.json_of(200, view(state, id))
   })
 }

@@ -27,7 +27,7 @@ pub data Answer { verdict: Verdict, act: Act }
 pub type Reason = Text
   where not it.is_blank() and it.char_count() <= 500, "needs 1 to 500 characters"
 
-pub data Voiding { referee_name: Text, at: Moment, reason: Reason }
+pub data Ruling { referee_name: Text, at: Moment, reason: Reason }
 
 // What a player said of an appealed match.
 pub data Reply { kind: ReplyKind, act: Act }
@@ -51,15 +51,17 @@ fn Appeal.has_objection_by(self, player: Str) -> Bool {
 pub data Match {
   report: Report,
   answer: Answer? = none,  // the confirmation that made it count, or a rejection that stands
-  voiding: Voiding? = none,
+  voiding: Ruling? = none,
   early_confirmations: List<Act> = [],  // those that left it pending
   appeal: Appeal? = none,
+  upholding: Ruling? = none,
 }
 
 pub type Status = pending | appealed | confirmed | rejected | voided
 
 pub fn Match.status(self) -> Status {
   if @voiding is not none { return :voided }
+  if @upholding is not none { return :confirmed }
   match @answer?.verdict {
     none => if @appeal is none { :pending } else { :appealed }
     some(:confirmed) => :confirmed
@@ -204,13 +206,24 @@ pub fn Match.add_objection(edit self, take act: Act, take reason: Reason) {
   appeal.replies.push(Reply { kind: :objection(reason), act })
 }
 
+pub fn Match.uphold(edit self, take ruling: Ruling) {
+  @check_appealed()
+  appeal = @appeal else never
+  all_have_objected = (@waiting_for() else never).all(player => appeal.has_objection_by(player))
+  if not all_have_objected and ruling.at < appeal.reply_by {
+    fail error.conflict("Its players still have time to reply.", code: "too_soon")
+  }
+
+  @upholding = ruling
+}
+
 fn Match.check_appealed(self) {
   if @status() is not :appealed {
     fail error.conflict("This match isn't under appeal.", code: "not_appealed")
   }
 }
 
-pub fn Match.void(edit self, take voiding: Voiding) {
+pub fn Match.void(edit self, take voiding: Ruling) {
   if @status() is :rejected | :voided { fail already(@status()) }
   @voiding = voiding
 }

@@ -1,4 +1,4 @@
-// What each confirmation or void did to the ratings at the time, by match and by player.
+// What each confirmation or ruling did to the ratings at the time, by match and by player.
 import error
 import json { Json }
 import unicode

@@ -5,7 +5,7 @@ import server/saved_state { Tx }
 import server/store
 import ./elo { Lineup }
 import ./history { History, Rewrite, Slot }
-import ./matches { Act, Answer, Appeal, Games, Match, Reason, Report, Verdict, Voiding }
+import ./matches { Act, Answer, Appeal, Games, Match, Reason, Report, Verdict, Ruling }
 import ./tracing { Trace }
 
 pub data Player { name: Text }
@@ -41,7 +41,7 @@ pub MatchIndexes is store.Indexes<Text, Match> {
 // The same for the same players, on whichever sides.
 fn players_key(lineup: Lineup) -> Text { lineup.players().sorted().join(" ") }
 
-pub type Cause = confirmed | voided
+pub type Cause = confirmed | voided | upheld
 
 // What it did to the ratings when a match began or ceased to count.
 pub data Revision { match_id: Text, cause: Cause, at: Moment, traced: Trace }
@@ -159,13 +159,21 @@ pub fn State.add_objection(edit self, edit tx: Tx, id: Str, reason: Reason) {
 
 pub const referee_role = 1
 
+pub fn State.uphold(edit self, edit tx: Tx, id: Str, reason: Reason) {
+  require tx.role >= referee_role
+
+  var entry = error.found(@matches.get(id))
+  entry.uphold(ruling_of(tx, reason))
+  @matches.put(id, entry)
+  @revise(edit tx, id, entry.report, :upheld)
+}
+
 pub fn State.void(edit self, edit tx: Tx, id: Str, reason: Reason) {
   require tx.role >= referee_role
 
-  referee = tx.members.get(tx.user_id) else panic("a referee has an account")
   var entry = error.found(@matches.get(id))
   has_counted = entry.status() is :confirmed
-  entry.void(Voiding { referee_name: referee.name, at: tx.now, reason })
+  entry.void(ruling_of(tx, reason))
   @matches.put(id, entry)
   if has_counted { @revise(edit tx, id, entry.report, :voided) }
 }
@@ -174,7 +182,7 @@ fn State.revise(edit self, edit tx: Tx, match_id: Str, report: Report, cause: Ca
   slot: Slot = (report.played_at, match_id)
   spec was = @history
   ripple = match cause {
-    :confirmed => @history.insert(slot, report.lineup)
+    :confirmed | :upheld => @history.insert(slot, report.lineup)
     :voided => @history.remove(slot)
   }
 
@@ -184,6 +192,11 @@ fn State.revise(edit self, edit tx: Tx, match_id: Str, report: Report, cause: Ca
 }
 
 fn act_of(tx: Tx) -> Act { Act { by: tx.user_id, at: tx.now } }
+
+fn ruling_of(tx: Tx, reason: Reason) -> Ruling {
+  referee = tx.members.get(tx.user_id) else panic("a referee has an account")
+  Ruling { referee_name: referee.name, at: tx.now, reason }
+}
 
 pub State is saved_state.Stored {
   keeps_members = true
@@ -266,16 +279,36 @@ pub State is saved_state.Stored {
       entry = now else return true
       match entry.status() {
         :pending | :appealed => not is_agreed(entry)
-        :confirmed => was?.status() == :confirmed or is_agreed(entry)
+        :confirmed => was?.status() == :confirmed or is_agreed(entry) or entry.upholding is not none
         :rejected | :voided => true
       }
     })
 
-    kept_agreement = tx.keeps_rule(
-      "a match counts once every loser and a winner agree, and nobody disputes it",
-      all_have_agreed,
-    )
+    kept_agreement =
+      tx.keeps_rule("a match counts once its players agree, or it's upheld", all_have_agreed)
     proved require kept_agreement
+
+    upholdings_are_fair = after.matches.all_changes(before.matches, (_, was, now) => {
+      was?.upholding == now?.upholding
+        or (was is some(earlier) and may_uphold(earlier, tx) and now?.upholding?.at == tx.now)
+    })
+
+    kept_upholdings = tx.keeps_rule(
+      "only a referee upholds an appeal, once it's due, and that stays",
+      upholdings_are_fair,
+    )
+    proved require kept_upholdings
+
+    // The harm that those rules are there to prevent, from a loser's side.
+    losses_are_fair = after.matches.all_changes(before.matches, (_, was, now) => {
+      entry = now else return true
+      if was?.status() == :confirmed or entry.status() is not :confirmed { return true }
+      entry.report.lineup.losers.all(id => has_agreed(entry, id) or is_overruled(entry, id, tx))
+    })
+
+    kept_losses =
+      tx.keeps_rule("nobody loses without agreeing, or having had their say", losses_are_fair)
+    proved require kept_losses
 
     voids_are_final = after.matches.all_changes(before.matches, (_, was, now) => {
       was?.voiding == now?.voiding or (was?.voiding is none and tx.role >= referee_role)
@@ -375,6 +408,22 @@ fn may_confirm(entry: Match, user_id: Str) -> Bool {
     and entry.confirmations().all(act => act.by != user_id)
 }
 
+fn may_uphold(entry: Match, tx: Tx) -> Bool {
+  appeal = entry.appeal else return false
+  all_have_objected =
+    entry.report.lineup.players().all(id => not is_awaited(entry, id) or has_objected(appeal, id))
+  tx.role >= referee_role
+    and entry.status() is :appealed
+    and (all_have_objected or tx.now >= appeal.reply_by)
+}
+
+fn is_overruled(entry: Match, loser: Str, tx: Tx) -> Bool {
+  tx.role >= referee_role
+    and entry.upholding is not none
+    and entry.appeal is some(appeal)
+    and (has_objected(appeal, loser) or tx.now >= appeal.reply_by)
+}
+
 // Whether the last thing that a player said of a match was for it, or none if they said nothing.
 fn is_in_favor(entry: Match, player: Str) -> Bool? {
   if entry.answer is some(Answer { verdict, act }) and act.by == player {
@@ -465,7 +514,8 @@ fn State.has_revision_for(self, difference: Difference, before: State) -> Bool {
   [slot] = edited else return false
   [Revision { match_id, cause, traced, .. }] = added else return false
   match_id == slot.1
-    and (cause is :confirmed) == @history.rows.has(slot)
+    and (cause is not :voided) == @history.rows.has(slot)
+    and (cause is :voided or (cause is :upheld) == (@matches.get(match_id)?.upholding is not none))
     and traced.effects.size == gains.size
     and Map.of(traced.effects, effect => (effect.player, effect.after - effect.before)) == gains
     and traced.effects.all(effect => effect.after == @history.rating(effect.player))
@@ -492,8 +542,9 @@ spec fn Revision.describes(self, before: State, after: State) -> Bool {
   entry = after.matches.row(@match_id) else return false
   start: Slot = (entry.report.played_at, @match_id)
   rewrite = Rewrite { start, was: before.history, now: after.history }
-  (before.history.lineup_at(start) is none) == (@cause is :confirmed)
+  (before.history.lineup_at(start) is none) == (@cause is not :voided)
     and (after.history.lineup_at(start) is none) == (@cause is :voided)
+    and (@cause is :voided or (@cause is :upheld) == (entry.upholding is not none))
     and rewrite.is_sound()
     and @traced.explains(rewrite)
 }
@@ -503,8 +554,8 @@ spec fn State.rates_just_confirmed_matches(self) -> Bool {
 }
 
 spec fn State.confirmed_at(self, slot: Slot) -> Lineup? {
-  Match { report, answer, voiding, .. } = try @matches.row(slot.1)
-  counts = answer?.verdict == :confirmed and voiding is none
+  Match { report, answer, upholding, voiding, .. } = try @matches.row(slot.1)
+  counts = (answer?.verdict == :confirmed or upholding is not none) and voiding is none
   if counts and report.played_at == slot.0 { report.lineup } else { none }
 }
 

@@ -169,7 +169,7 @@ test "a confirmation comes from a player who may give it, and stays" {
   expect broken_rule(before, "cy", state => force_early_confirmation(edit state, "cy")) == rule
 }
 
-const all_agree = "a match counts once every loser and a winner agree, and nobody disputes it"
+const all_agree = "a match counts once its players agree, or it's upheld"
 
 test "a match counts once every loser and a winner have agreed" {
   for (reporter, player) in [("ann", "cy"), ("ann", "di"), ("cy", "ann"), ("cy", "di")] {
@@ -339,13 +339,89 @@ test "a confirmation is no agreement once its player has rejected or objected" {
   }
 }
 
-fn set_voiding(edit state: State, voiding: Voiding?) {
+fn ruling_at(at: Moment) -> Ruling { Ruling { referee_name: "ref", at, reason: "it was seen" } }
+
+fn set_upholding(edit state: State, upholding: Ruling?) {
+  _ = state.matches.update("m", entry => { entry.upholding = upholding })
+}
+
+fn force_uphold(edit state: State, cause: Cause = :upheld) {
+  set_upholding(edit state, ruling_at(Moment.epoch()))
+  force_revise(edit state, cause)
+}
+
+fn rule_against_referee(before: State, make_edit: fn(edit State)) -> Text? {
+  broken_rule(before, "ref", make_edit, referee_role)
+}
+
+const fair_upholding = "only a referee upholds an appeal, once it's due, and that stays"
+
+test "only a referee upholds an appeal, once everyone it's waiting for has objected" {
+  expect rule_against_referee(with_pending_match(), state => force_uphold(edit state))
+    == fair_upholding
+
+  var before = with_appeal()
+  for player in ["cy", "di"] {
+    expect rule_against_referee(before, state => force_uphold(edit state)) == fair_upholding
+    force_reply(edit before, player, objection)
+  }
+
+  expect rule_against_referee(before, state => force_uphold(edit state)) is none
+  expect broken_rule(before, "ann", state => force_uphold(edit state)) == fair_upholding
+  expect rule_against_referee(before, state => force_uphold(edit state, :confirmed))
+    == true_revision
+
+  var withdrawn = copy before
+  force_answer(edit withdrawn, "ann", :rejected)
+  expect rule_against_referee(withdrawn, state => force_uphold(edit state)) == fair_upholding
+
+  force_uphold(edit before)
+  for altered in [some(Ruling { ..ruling_at(Moment.epoch()), reason: "a guess" }), none] {
+    expect rule_against_referee(before, state => set_upholding(edit state, altered))
+      == fair_upholding
+  }
+}
+
+test "an appeal that nobody answers can be upheld from the very moment of reply_by" {
+  for (time_left, is_due) in [(1us, false), (0s, true)] {
+    var before = with_appeal()
+    edit_appeal(edit before, appeal => { appeal.reply_by = Moment.epoch() + time_left })
+    expect rule_against_referee(before, state => force_uphold(edit state))
+      == if is_due { none } else { fair_upholding }
+
+    var entry = before.matches.get("m") else never
+    if is_due {
+      expect entry.uphold(ruling_at(Moment.epoch())) succeeds
+    } else {
+      expect entry.uphold(ruling_at(Moment.epoch())) fails error.Error { status: 409, .. }
+    }
+  }
+}
+
+// An earlier rule refuses any change that would break this one, so its test is called directly.
+test "a loser is only overruled by a referee, after objecting or running out of time" {
+  var state = with_appeal()
+  force_reply(edit state, "di", objection)
+  set_upholding(edit state, ruling_at(Moment.epoch()))
+  entry = state.matches.get("m") else never
+  for (loser, delay, role, is_fair) in [
+    ("di", 0s, referee_role, true),
+    ("cy", 1h - 1us, referee_role, false),
+    ("cy", 1h, referee_role, true),
+    ("di", 1h, 0, false),
+  ] {
+    tx = saved_state.fake_tx("ref", Moment.epoch() + delay, role)
+    expect is_overruled(entry, loser, tx) == is_fair
+  }
+}
+
+fn set_voiding(edit state: State, voiding: Ruling?) {
   _ = state.matches.update("m", entry => { entry.voiding = voiding })
 }
 
 test "only a referee voids a match, and it stays void" {
   var before = with_pending_match()
-  voiding = Voiding { referee_name: "ref", at: Moment.epoch(), reason: "never played" }
+  voiding = Ruling { referee_name: "ref", at: Moment.epoch(), reason: "never played" }
   expect is_allowed(before, "ref", state => set_voiding(edit state, voiding), referee_role)
   expect not is_allowed(before, "cy", state => set_voiding(edit state, voiding))
 
@@ -407,6 +483,7 @@ test "a revision names the right match, and just the ratings that changed" {
   expect rule_against(revision => { expect revision.traced.effects.size == 5 }) is none
   expect rule_against(revision => { revision.match_id = "n" }) == true_revision
   expect rule_against(revision => { revision.cause = :voided }) == true_revision
+  expect rule_against(revision => { revision.cause = :upheld }) == true_revision
   for at in 0..5 {
     expect rule_against(revision => { _ = revision.traced.effects.remove(at) }) == true_revision
     expect rule_against(revision => { revision.traced.effects[at].before += 1 }) == true_revision
@@ -449,7 +526,7 @@ test "each edit to the history has one revision, and nothing else has any" {
   }) == true_revision
 
   expect broken_rule(ladder, "ref", role: referee_role, make_edit: state => {
-    set_voiding(edit state, Voiding { referee_name: "ref", at: Moment.epoch(), reason: "a joke" })
+    set_voiding(edit state, Ruling { referee_name: "ref", at: Moment.epoch(), reason: "a joke" })
     _ = state.history.remove(slot_of_match)
   }) == true_revision
 }
