@@ -1000,12 +1000,17 @@ type Seat = Int where 0 <= it <= 3  // a player's place in a match, with the win
 type Action =
   | report(When, Draw, Seat)
   | play(When, Draw)
+  | report_and_appeal(When, Draw, Seat)
   | rematch(u8, When, Seat)
   | confirm(u8, Seat)
   | confirm_by_all(u8)
   | reject(u8, Seat)
+  | appeal(u8, Seat)
+  | object(u8, Seat)
+  | uphold(u8)
   | void(u8)
   | crash
+  | switch_appeal_hours
 
 type Actions = List<Action> where it.size <= 24
 
@@ -1015,12 +1020,21 @@ data Entry {
   played: Played,
   reporter: Text,
   agreed: Set<Text>,
+  disputing: Set<Text> = Set(),
   confirmers: List<Text> = [],
+  rejecters: List<Text> = [],
+  objectors: List<Text> = [],
+  appeal_hours: Int? = none,  // once it's appealed
   status: Text = "pending",
 }
 
 // `changes` has each player's revisions, latest first, as the match, the cause and both ratings.
-data Ladder { entries: List<Entry> = [], changes: Map<Text, List<Text>> = Map() }
+// Hardly any time passes, so `reply_by` only comes if `appeal_hours` was 0.
+data Ladder {
+  entries: List<Entry> = [],
+  changes: Map<Text, List<Text>> = Map(),
+  appeal_hours: Int = 72,
+}
 
 fn Ladder.counted(self) -> List<Played> {
   counted = @entries.filter(entry => entry.status == "confirmed")
@@ -1029,7 +1043,7 @@ fn Ladder.counted(self) -> List<Played> {
 
 fn Ladder.revise(edit self, at: Int, cause: Str) {
   was = ratings_after(@counted())
-  @entries[at].status = cause
+  @entries[at].status = if cause == "voided" { "voided" } else { "confirmed" }
   now = ratings_after(@counted())
   for name in names {
     (before, after) = (rating_in(was, name), rating_in(now, name))
@@ -1054,11 +1068,26 @@ fn rotated(played: Played, places: Seat) -> Played {
 
 fn Entry.is_closed(self) -> Bool { @status == "rejected" or @status == "voided" }
 
+fn Entry.is_open(self) -> Bool { @status == "pending" or @status == "appealed" }
+
+fn Entry.dispute(edit self, player: Str) {
+  _ = @agreed.swap_remove(player)
+  @disputing.add(player)
+}
+
 fn Entry.waiting_for(self) -> List<Text> {
-  if @status != "pending" { return [] }
-  var names_due = Set.of(@played.losers).difference(@agreed)
+  if not @is_open() { return [] }
+  var names_due = Set.of(@played.losers).difference(@agreed).union(@disputing)
   if not @agreed.has_any(Set.of(@played.winners)) { names_due.extend(@played.winners) }
   (@played.winners + @played.losers).filter(name => names_due.has(name))
+}
+
+fn Ladder.has_room_for(self, played: Played, played_at: Moment) -> Bool {
+  @entries.all(entry => {
+    entry.is_closed()
+      or max(entry.played_at - played_at, played_at - entry.played_at) >= 5m
+      or everyone_in(entry.played) != everyone_in(played)
+  })
 }
 
 // Returns false if these players already have a match at about that time.
@@ -1067,12 +1096,7 @@ fn Ladder.report(edit self, club: Club, when: When, played: Played, seat: Seat) 
   body = result(played.winners.join(" "), played.losers.join(" "), "{played_at}")
   reporter = player_at(played, seat)
   reply = club[reporter].post("/matches", body)
-  is_new = @entries.all(entry => {
-    entry.is_closed()
-      or max(entry.played_at - played_at, played_at - entry.played_at) >= 5m
-      or everyone_in(entry.played) != everyone_in(played)
-  })
-
+  is_new = @has_room_for(played, played_at)
   expect reply.status() == if is_new { 201 } else { 409 }
   if is_new {
     id = reply.text_at("id")
@@ -1086,16 +1110,19 @@ fn Ladder.confirm(edit self, club: Club, at: Int, seat: Seat) {
   Entry { id, played, reporter, confirmers, status, .. } = copy @entries[at]
   player = player_at(played, seat)
   reply = confirm(club[player], id)
-  if player == reporter or (played.winners.has(player) and played.winners.has(reporter)) {
+  is_awaited = status == "appealed" and @entries[at].waiting_for().has(player)
+  is_own_win = played.winners.has(player) and played.winners.has(reporter)
+  if not is_awaited and (player == reporter or is_own_win) {
     expect refusal(reply) == "403 not_an_opponent"
-  } else if status != "pending" {
+  } else if not @entries[at].is_open() {
     expect refusal(reply) == "409 already_{status}"
-  } else if confirmers.has(player) {
+  } else if not is_awaited and confirmers.has(player) {
     expect refusal(reply) == "409 already_answered"
   } else {
     expect reply.status() == 200
     @entries[at].confirmers.push(player)
     @entries[at].agreed.add(player)
+    _ = @entries[at].disputing.swap_remove(player)
     if @entries[at].waiting_for().is_empty() { @revise(at, "confirmed") }
   }
 }
@@ -1105,10 +1132,64 @@ fn Ladder.confirm_by_all(edit self, club: Club, at: Int) {
 }
 
 fn Ladder.reject(edit self, club: Club, at: Int, seat: Seat) {
-  Entry { id, played, status, .. } = @entries[at]
-  is_pending = status == "pending"
-  expect reject(club[player_at(played, seat)], id).status() == if is_pending { 200 } else { 409 }
-  if is_pending { @entries[at].status = "rejected" }
+  Entry { id, played, reporter, status, .. } = copy @entries[at]
+  player = player_at(played, seat)
+  reply = reject(club[player], id)
+  if status == "pending" or (status == "appealed" and player == reporter) {
+    expect reply.status() == 200
+    @entries[at].status = "rejected"
+    @entries[at].rejecters.push(player)
+    @entries[at].dispute(player)
+  } else {
+    expect refusal(reply) == "409 already_{status}"
+  }
+}
+
+fn Ladder.appeal(edit self, club: Club, at: Int, seat: Seat) {
+  Entry { id, played_at, played, reporter, rejecters, status, .. } = copy @entries[at]
+  player = player_at(played, seat)
+  reply = appeal(club[player], id)
+  if player != reporter {
+    expect refusal(reply) == "403 not_the_reporter"
+  } else if status != "pending" and (status != "rejected" or rejecters.has(reporter)) {
+    expect refusal(reply) == "409 already_{status}"
+  } else if status == "rejected" and not @has_room_for(played, played_at) {
+    expect refusal(reply) == "409 already_reported"
+  } else {
+    expect reply.status() == 200
+    @entries[at].status = "appealed"
+    @entries[at].appeal_hours = @appeal_hours
+  }
+}
+
+fn Ladder.object(edit self, club: Club, at: Int, seat: Seat) {
+  Entry { id, played, reporter, objectors, status, .. } = copy @entries[at]
+  player = player_at(played, seat)
+  reply = object(club[player], id)
+  if player == reporter {
+    expect refusal(reply) == "403 not_an_opponent"
+  } else if status != "appealed" {
+    expect refusal(reply) == "409 not_appealed"
+  } else if objectors.has(player) {
+    expect refusal(reply) == "409 already_answered"
+  } else {
+    expect reply.status() == 200
+    @entries[at].objectors.push(player)
+    @entries[at].dispute(player)
+  }
+}
+
+fn Ladder.uphold(edit self, referee: TestClient, at: Int) {
+  entry = copy @entries[at]
+  reply = uphold(referee, entry.id)
+  if entry.status != "appealed" {
+    expect refusal(reply) == "409 not_appealed"
+  } else if entry.appeal_hours == 0 or entry.waiting_for().all(name => entry.objectors.has(name)) {
+    expect reply.status() == 200
+    @revise(at, "upheld")
+  } else {
+    expect refusal(reply) == "409 too_soon"
+  }
 }
 
 fn Ladder.void(edit self, referee: TestClient, at: Int) {
@@ -1125,14 +1206,22 @@ fn rows_of(path: Str, fields: Str) -> List<Text> {
   })
 }
 
+fn Entry.compare_with_server(self) {
+  shown = get("/matches/{@id}")
+  expect progress(shown).lower_ascii() == ([@status] + @confirmers).join(" ")
+  expect (waiting(shown) else "").lower_ascii() == @waiting_for().join(" ")
+  expect shown.contains(`"appeal"`) == (@appeal_hours is not none)
+  hours = @appeal_hours else return
+  expect time_to_reply(shown) == 1h * hours
+  expect @objectors == List.filled_by(shown.int_at("appeal.objections.size"), i => {
+    shown.text_at("appeal.objections.{i}.by").lower_ascii()
+  })
+}
+
 fn Ladder.compare_with_server(self) {
   (counted, rated) = (@counted(), ratings_after(@counted()))
   expect ratings() == names.map(name => rating_in(rated, name))
-  for entry in @entries {
-    shown = get("/matches/{entry.id}")
-    expect progress(shown).lower_ascii() == ([entry.status] + entry.confirmers).join(" ")
-    expect (waiting(shown) else "").lower_ascii() == entry.waiting_for().join(" ")
-  }
+  for entry in @entries { entry.compare_with_server() }
 
   var ranked = List<(Int, Text, Int)>()
   for name in names {
@@ -1167,18 +1256,61 @@ test "the ratings, the revisions and the ranking agree with a plain ladder" (act
         :play(when, draw) => if ladder.report(club, when, draw.played(), 0) {
           ladder.confirm_by_all(club, size)
         }
+        :report_and_appeal(when, draw, seat) => if ladder.report(club, when, draw.played(), seat) {
+          ladder.appeal(club, size, seat)
+        }
         :rematch(pick, when, places) => if size > 0 {
           _ = ladder.report(club, when, rotated(ladder.entries[pick % size].played, places), 0)
         }
         :confirm(pick, seat) => if size > 0 { ladder.confirm(club, pick % size, seat) }
         :confirm_by_all(pick) => if size > 0 { ladder.confirm_by_all(club, pick % size) }
         :reject(pick, seat) => if size > 0 { ladder.reject(club, pick % size, seat) }
+        :appeal(pick, seat) => if size > 0 { ladder.appeal(club, pick % size, seat) }
+        :object(pick, seat) => if size > 0 { ladder.object(club, pick % size, seat) }
+        :uphold(pick) => if size > 0 { ladder.uphold(referee, pick % size) }
         :void(pick) => if size > 0 { ladder.void(referee, pick % size) }
         :crash => interrupt(:crash)
+        :switch_appeal_hours => {
+          ladder.appeal_hours = 72 - ladder.appeal_hours
+          start(["APPEAL_HOURS={ladder.appeal_hours}"])
+        }
       }
     }
 
     ladder.compare_with_server()
+  })
+}
+
+// The test above seldom takes one match through many steps, and that's where appeals are intricate.
+test "each step of many disputes over doubles agrees with the plain ladder" {
+  set_time_limit(120s)
+  with_server(() => {
+    (club, referee) = (club_of(names.join(" ")), log_in("ref"))
+    played = Played { winners: ["ann", "bo"], losers: ["cy", "di"] }
+    var rng = random.new(1), ladder = Ladder {}
+    for at in 0..150 {
+      reporter = at % 4
+      expect ladder.report(club, 0, played, reporter)
+      for _ in 0..16 {
+        seat = rng.below(4)
+        match rng.below(12) {
+          0 => ladder.reject(club, at, seat)
+          1 | 2 | 3 => ladder.appeal(club, at, reporter)
+          4 | 5 | 6 => ladder.object(club, at, seat)
+          7 => ladder.uphold(referee, at)
+          else => ladder.confirm(club, at, seat)
+        }
+
+        ladder.entries[at].compare_with_server()
+      }
+
+      ladder.void(referee, at)  // to make room for the next
+    }
+
+    expect ratings().all(rating => rating == 1500)
+    for cause in ["confirmed", "upheld"] {
+      expect ladder.changes["ann"].count(change => change.contains(cause)) >= 10
+    }
   })
 }
 
