@@ -29,7 +29,7 @@ drawn = defaultdict(list)  # when each group of players has met
 counted = {}  # the confirmed matches, by id
 
 
-def call(path, body=None, by=None):
+def call(path, body=None, by=None, refused=None):
     if not hasattr(per_thread, "connection"):
         per_thread.connection = http.client.HTTPConnection("127.0.0.1", int(os.environ["PORT"]))
     method = "GET" if body is None else "POST"
@@ -40,7 +40,8 @@ def call(path, body=None, by=None):
     per_thread.connection.request(method, path, json.dumps(body) if body else None, headers)
     response = per_thread.connection.getresponse()
     text = response.read()
-    assert response.status < 300, (path, response.status, text)
+    is_expected = response.status == refused if refused else response.status < 300
+    assert is_expected, (path, response.status, text)
     route = method + " " + re.sub(r"[0-9a-f]{32}|p\d{5}|(?<=at=).*", "_", path)
     slowest[route] = max(slowest[route], time.monotonic() - began)
     return json.loads(text)

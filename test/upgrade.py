@@ -1,7 +1,8 @@
 #!/usr/bin/env python3
-"""Starts the built server on old_data.tar.gz, which was saved when one opponent's word was enough
-and matches could be a minute apart. It can't be made again by today's program. It has these
-matches, in the order reported, each by its first winner:
+"""Starts the built server on data that earlier releases saved, which today's program can't make.
+
+old_data.tar.gz was saved when one opponent's word was enough and matches could be a minute apart.
+It has these matches, in the order reported, each by its first winner:
 
     18:30  ann and bo beat cy and di     confirmed by cy
     18:30  x beat y                      pending
@@ -10,13 +11,19 @@ matches, in the order reported, each by its first winner:
     18:31  ed and flo beat gus and hal   confirmed by hal, and then voided by ref
     18:32  ed and flo beat gus and hal   rejected by gus
     18:33  ed and flo beat gus and hal   pending
+
+data_before_appeals.tar.gz has three wins that ann reported over bo, a day apart. The first is
+pending, bo rejected the second, and he confirmed the third.
 """
+import os
 import sys
 import tarfile
 from pathlib import Path
 
 sys.dont_write_bytecode = True
-from season import call, sign_in, start
+from season import call, per_thread, sign_in, start
+
+REASON = {"reason": "a friendly"}
 
 
 def progress(match):
@@ -30,6 +37,11 @@ def ratings(*names):
 def act(name, verb, match, body={}):
     sign_in("/login", name)
     return progress(call(f"/matches/{match['id']}/{verb}", body, name))
+
+
+def refusal(name, verb, match):
+    sign_in("/login", name)
+    return call(f"/matches/{match['id']}/{verb}", REASON, name, refused=409)["error"]
 
 
 def check_old_matches():
@@ -50,21 +62,49 @@ def check_old_matches():
     assert act("hal", "reject", repeat) == ["rejected"]
     assert act("hal", "confirm", pending) == ["confirmed", "gus", "hal"]
 
-    reason = {"reason": "a friendly"}
-    assert act("ref", "void", counted, reason) == ["voided", "cy"]
-    assert act("ref", "void", second, reason) == ["voided", "y"]
+    assert act("ref", "void", counted, REASON) == ["voided", "cy"]
+    assert act("ref", "void", second, REASON) == ["voided", "y"]
     assert ratings("di", "x", "hal") == [1500, 1516, 1484]
 
 
-def main():
-    with tarfile.open(Path(__file__).with_name("old_data.tar.gz")) as archive:
-        archive.extractall()
+def appeal_old_repeats():
+    _, first, second, _, _, rejected, _ = call("/matches")["items"][::-1]
+    assert refusal("ed", "appeal", rejected) == "already_reported"
+    for match in [first, second]:
+        assert act("x", "appeal", match, REASON) == ["appealed"]
+        assert act("ref", "uphold", match, REASON) == ["confirmed"]
+    assert ratings("x", "y") == [1531, 1469]
+
+
+def appeal_saved_matches():
+    pending, rejected, confirmed = call("/matches")["items"][::-1]
+    assert ratings("ann") == [1516]
+    assert call("/matches?waiting_for=bo")["items"] == [pending]
+    assert refusal("ann", "appeal", confirmed) == "already_confirmed"
+    for match in [pending, rejected]:
+        assert act("ann", "appeal", match, REASON) == ["appealed"]
+    for match in [pending, rejected]:
+        assert act("ref", "uphold", match, REASON) == ["confirmed"]
+
+    matches = call("/matches")["items"][::-1]
+    assert [match["points"] for match in matches] == [16, 15, 13] and ratings("ann") == [1544]
+    assert matches[1]["appeal"]["rejected"] == rejected["answered"]
+
+
+def with_data(archive_name, check):
+    with tarfile.open(Path(__file__).with_name(archive_name)) as archive:
+        archive.extractall(check.__name__)
+    os.environ["DATA"] = f"{check.__name__}/data"
     server = start()
     try:
-        check_old_matches()
+        check()
+        per_thread.connection.close()
     finally:
         server.kill()
         server.wait()
 
 
-main()
+os.environ["APPEAL_HOURS"] = "0"
+with_data("old_data.tar.gz", check_old_matches)
+with_data("old_data.tar.gz", appeal_old_repeats)
+with_data("data_before_appeals.tar.gz", appeal_saved_matches)
