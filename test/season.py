@@ -20,6 +20,8 @@ NAMES = [f"p{number:05}" for number in range(PLAYERS)]
 PASSWORD = "a long password"
 NOW = datetime.now(timezone.utc).replace(microsecond=0)
 SEASON = timedelta(days=300)
+LONGEST_GAMES = [(999, 997)] * 99
+LONGEST_REASON = {"reason": "é" * 500}
 
 per_thread = threading.local()
 slowest = defaultdict(float)
@@ -42,7 +44,7 @@ def call(path, body=None, by=None, refused=None):
     text = response.read()
     is_expected = response.status == refused if refused else response.status < 300
     assert is_expected, (path, response.status, text)
-    route = method + " " + re.sub(r"[0-9a-f]{32}|p\d{5}|(?<=at=).*", "_", path)
+    route = method + " " + re.sub(r"[0-9a-f]{32}|p\d{5}|(?<=at=).*|(?<=from=).*", "_", path)
     slowest[route] = max(slowest[route], time.monotonic() - began)
     return json.loads(text)
 
@@ -73,16 +75,30 @@ def draw(played_at):
     return played_at, *sides
 
 
-def play(played_at, winners, losers, games=((11, 7), (9, 11), (11, 5))):
+def report(played_at, winners, losers, games):
+    """Returns the match's id, its reporter, and the first player on the other side."""
     body = {"winners": winners, "losers": losers, "games": games, "played_at": played_at.isoformat()}
     # Whoever has reported fewer does it, to stay within the daily quota.
     reporter, opponent = sorted([winners[0], losers[0]], key=lambda name: reports[name])
     reports[reporter] += 1
-    match_id = call("/matches", body, reporter)["id"]
+    return call("/matches", body, reporter)["id"], reporter, opponent
+
+
+def play(played_at, winners, losers, games=((11, 7), (9, 11), (11, 5))):
+    match_id, _, opponent = report(played_at, winners, losers, games)
     # Every loser and one winner have to agree.
     for name in [opponent, *losers[1:]]:
         call(f"/matches/{match_id}/confirm", {}, name)
     counted[match_id] = (played_at, match_id, winners, losers)
+    return match_id
+
+
+def dispute(played_at, winners, losers):
+    """Makes the largest appeal that it can, to which all the other players object."""
+    match_id, reporter, _ = report(played_at, winners, losers, LONGEST_GAMES)
+    for name in [reporter, *sorted({*winners, *losers} - {reporter})]:
+        verb = "appeal" if name == reporter else "object"
+        call(f"/matches/{match_id}/{verb}", LONGEST_REASON, name)
     return match_id
 
 
@@ -110,21 +126,32 @@ def compare_with_replay():
         assert [(-item["rating"], item["name"]) for item in ranking] == expected
 
 
+def check_latest_revision(match_id, before):
+    after = replay(NOW)[0]
+    changed = call(f"/matches/{match_id}/revisions")["items"][0]["changed"]
+    assert changed == [
+        {"name": name, "before": before[name], "after": after[name]}
+        for name in NAMES
+        if before[name] != after[name]
+    ]
+
+
 def edit_oldest_matches():
     sign_in("/login", "ref")
     for _, match_id, _, _ in sorted(counted.values())[:10]:
         before = replay(NOW)[0]
-        call(f"/matches/{match_id}/void", {"reason": "é" * 500}, "ref")
+        call(f"/matches/{match_id}/void", LONGEST_REASON, "ref")
         del counted[match_id]
-        after = replay(NOW)[0]
-        changed = call(f"/matches/{match_id}/revisions")["items"][0]["changed"]
-        assert changed == [
-            {"name": name, "before": before[name], "after": after[name]}
-            for name in NAMES
-            if before[name] != after[name]
-        ]
+        check_latest_revision(match_id, before)
     for days in range(1, 11):
-        play(*draw(NOW - SEASON - timedelta(days=days)), games=[(999, 997)] * 99)
+        play(*draw(NOW - SEASON - timedelta(days=days)), games=LONGEST_GAMES)
+    for days in range(11, 21):
+        before = replay(NOW)[0]
+        played_at, winners, losers = draw(NOW - SEASON - timedelta(days=days))
+        match_id = dispute(played_at, winners, losers)
+        call(f"/matches/{match_id}/uphold", LONGEST_REASON, "ref")
+        counted[match_id] = (played_at, match_id, winners, losers)
+        check_latest_revision(match_id, before)
 
 
 def read_largest_pages():
@@ -132,6 +159,18 @@ def read_largest_pages():
     for path in ["/players", "/matches", f"/players/{name}/history", f"/players/{name}/revisions"]:
         assert call(f"{path}?limit=200")["items"]
     assert not call(f"/matches?player={name}&status=pending")["items"]
+
+    appeals = []
+    for days in range(200):
+        others = random.sample(NAMES[1:], 3)
+        played_at = NOW - 2 * SEASON + timedelta(days=days)
+        appeals.insert(0, dispute(played_at, others[:2], [others[2], name]))
+    for query in [f"waiting_for={name}", "status=appealed"]:
+        # These are so large that the store ends a page early.
+        first = call(f"/matches?{query}&limit=200")
+        rest = call(f"/matches?{query}&limit=200&from={first['next']}")
+        assert [item["id"] for item in first["items"] + rest["items"]] == appeals
+        assert rest["next"] is None
 
 
 def main():
