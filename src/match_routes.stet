@@ -153,6 +153,10 @@ fn report(caller: SignedIn<Text>, request: Request, new: NewMatch) -> Response {
 }
 
 fn player_ids(state: State, field: Str, names: [Text]) -> List<Text> {
+  claim if succeeds {
+    every id in result { state.players.row(id) is not none }
+  }
+
   names.map(
     name => error.check_field(field, state.player_id(name), "names someone who isn't a player")
   )

@@ -278,7 +278,10 @@ pub State is saved_state.Stored {
     all_have_agreed = after.matches.all_changes(before.matches, (_, was, now) => {
       entry = now else return true
       match entry.status() {
-        :pending | :appealed => not is_agreed(entry)
+        :pending => not is_agreed(entry)
+        // An appeal changes nobody's word, and a proof can't assume that the saved match was right.
+        :appealed => not is_agreed(entry)
+          or (was is some(earlier) and earlier.appeal is none and is_agreed(earlier))
         :confirmed => was?.status() == :confirmed or is_agreed(entry) or entry.upholding is not none
         :rejected | :voided => true
       }
@@ -438,8 +441,8 @@ fn is_in_favor(entry: Match, player: Str) -> Bool? {
     if rejected?.by == player { return false }
   }
 
-  supporters = [entry.report.reported.by] + entry.early_confirmations.map(act => act.by)
-  if supporters.has(player) { true } else { none }
+  if entry.early_confirmations.any(act => act.by == player) { return true }
+  if player == entry.report.reported.by { true } else { none }
 }
 
 fn has_agreed(entry: Match, player: Str) -> Bool { is_in_favor(entry, player) == true }
@@ -557,6 +560,13 @@ spec fn State.confirmed_at(self, slot: Slot) -> Lineup? {
   Match { report, answer, upholding, voiding, .. } = try @matches.row(slot.1)
   counts = (answer?.verdict == :confirmed or upholding is not none) and voiding is none
   if counts and report.played_at == slot.0 { report.lineup } else { none }
+}
+
+pub proof fn waiting_for_names_who_holds_it_up(entry: Match) {
+  claim (entry.waiting_for() is not none) == (entry.status() is :pending | :appealed)
+  claim if entry.waiting_for() is some(ids) {
+    ids == entry.report.lineup.players().filter(id => is_awaited(entry, id))
+  }
 }
 
 pub proof fn a_new_ladder_is_right() {
