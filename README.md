@@ -1,13 +1,13 @@
 # Ratings With Late Results
 
-An HTTP service that keeps Elo ratings for a table tennis ladder. Players report singles and doubles, however late. A match counts once every loser and at least one winner has reported or confirmed it, and a referee can void it. The service slots the match into history or takes it out, replays the later matches that it affects, and records whose ratings changed, and through which matches.
+An HTTP service that keeps Elo ratings for a table tennis ladder. Players report singles and doubles, however late. A match counts once every loser and at least one winner has reported or confirmed it. If it's ignored or rejected, its reporter can appeal, and a referee can make it count. A referee can also void it. The service slots the match into history or takes it out, replays the later matches that it affects, and records whose ratings changed, and through which matches.
 
 ## Running it
 
     stet build
     REFEREE_NAME=ref REFEREE_PASSWORD='choose a long one' tmp/main
 
-It listens on `HOST` and `PORT` (127.0.0.1:8080), and keeps its data in the folder `DATA` (data/). The referee's account is made the first time that its name is given, so start with another name to add another referee. If a player already has that name, the server logs a warning and adds nobody.
+It listens on `HOST` and `PORT` (127.0.0.1:8080), and keeps its data in the folder `DATA` (data/). The referee's account is made the first time that its name is given, so start with another name to add another referee. If a player already has that name, the server logs a warning and adds nobody. `APPEAL_HOURS` (72) is how long players have to reply to an appeal. It's a whole number from 0 to 720, or else the server doesn't start.
 
 In a second shell, Ann reports a win and Bo confirms it:
 
@@ -27,7 +27,7 @@ Then the referee voids it, and Ann asks why her rating changed:
     curl -s $api/matches/$id/void -H "Authorization: Bearer $ref" --json '{"reason": "a friendly"}'
     curl -s $api/players/ann/revisions
 
-To retire a referee, start with `RETIRE_REFEREE` set to their name, in any case. Before any request is served, their tokens stop working, and logging in gets 403 `shut_out`. That lasts through later starts, even if `REFEREE_NAME` names them, and the name stays taken. Their voids stand. The same start may add a new referee. If the name is a player's or nobody's, the server logs a warning, changes nothing and starts.
+To retire a referee, start with `RETIRE_REFEREE` set to their name, in any case. Before any request is served, their tokens stop working, and logging in gets 403 `shut_out`. That lasts through later starts, even if `REFEREE_NAME` names them, and the name stays taken. Their rulings stand. The same start may add a new referee. If the name is a player's or nobody's, the server logs a warning, changes nothing and starts.
 
 ## Routes
 
@@ -36,23 +36,38 @@ To retire a referee, start with `RETIRE_REFEREE` set to their name, in any case.
 | `POST /join`, `POST /login` | anyone | Takes a `name` and a `password`, and returns a bearer `token` |
 | `POST /logout` | signed in | Ends that token |
 | `POST /matches` | one of its players | Reports a match. Each game has the match winners' points first |
-| `POST /matches/:id/confirm` | its reporter's opponents, and a losing reporter's partner | Confirms a pending match, which counts if it now has the word of every loser and a winner |
-| `POST /matches/:id/reject` | one of its players | Disputes or withdraws a pending match, even after confirming it |
-| `POST /matches/:id/void` | a referee | Voids a pending or confirmed match, for a `reason` |
-| `GET /matches`, `GET /matches/:id` | anyone | Matches, latest report first. Filter by `player`, and by `status`: `pending`, `confirmed`, `rejected` or `voided` |
-| `GET /matches/:id/revisions` | anyone | For its confirmation and its void: how many matches were `replayed`, and whose ratings `changed` |
+| `POST /matches/:id/confirm` | its reporter's opponents, a losing reporter's partner, and anyone whom it's waiting for | Confirms a pending or appealed match, which counts if it's now waiting for nobody |
+| `POST /matches/:id/reject` | one of its players | Disputes or withdraws a pending match, even after confirming it. Only its reporter can withdraw an appealed one, and that's final |
+| `POST /matches/:id/appeal` | its reporter | Appeals a match that's pending, or that someone else rejected, for a `reason` |
+| `POST /matches/:id/object` | its other players | Objects to an appealed match, once each, for a `reason` |
+| `POST /matches/:id/uphold` | a referee | Makes an appealed match count, for a `reason` |
+| `POST /matches/:id/void` | a referee | Voids a pending, appealed or confirmed match, for a `reason` |
+| `GET /matches`, `GET /matches/:id` | anyone | Matches, latest report first. Filter by `player`, by a name in `waiting_for`, and by `status`: `pending`, `appealed`, `confirmed`, `rejected` or `voided` |
+| `GET /matches/:id/revisions` | anyone | For its confirmation or upholding, and its void: how many matches were `replayed`, and whose ratings `changed` |
 | `GET /players`, `GET /players/:name` | anyone | Current ratings, whether ranked or not |
 | `GET /players/:name/history` | anyone | The matches that make up a rating, latest played first, with the rating `before` and `after` each |
-| `GET /players/:name/revisions` | anyone | Each confirmation or void that changed the rating, latest first, with its `chain` |
+| `GET /players/:name/revisions` | anyone | Each confirmation, upholding or void that changed the rating, latest first, with its `chain` |
 | `GET /ranking` | anyone | The whole ranking, now or as in `?at=2027-01-04T00:00:00Z`. A time outside the years 1 to 9999, in UTC, gets 400 `bad_date` |
 
-Other lists come in pages, as `{"items": […], "next": …}`. Pass `next` back as `from`, and set `limit` to as many as 200. A refusal has an `error` code and a `message`. To retry a write safely, send an `Idempotency-Key` header. A repeated `POST /join` gets 409 `taken` even so, and you then log in.
+Other lists come in pages, as `{"items": […], "next": …}`. Pass `next` back as `from`, and set `limit` to as many as 200. A page of very large items can end sooner. A refusal has an `error` code and a `message`. To retry a write safely, send an `Idempotency-Key` header. A repeated `POST /join` gets 409 `taken` even so, and you then log in.
 
-A report gets 409 `already_reported` if the same players, on whichever sides, have a pending or confirmed match that was played less than 5 minutes before or after it. Duplicates that are further apart are for the players to reject.
+A report gets 409 `already_reported` if the same players, on whichever sides, have a pending, appealed or confirmed match that was played less than 5 minutes before or after it. So does the appeal of a rejected match. Duplicates that are further apart are for the players to reject.
 
 A match lists its `confirmations`, each with `by` and `at`, in the order given. They stay after a rejection or a void. `answered` is the confirmation that made it count, or the rejection.
 
-A `chain` is the later matches that carried a change to someone, in the order played. If Ann's late win lowers Bo, so that Bo's next win takes a point more from Cy, then Cy's chain has that match, with `"carried_by": "bo"`, `"points_before": 16` and `"points_after": 17`. It's empty if the change came straight from the confirmed or voided match.
+A `chain` is the later matches that carried a change to someone, in the order played. If Ann's late win lowers Bo, so that Bo's next win takes a point more from Cy, then Cy's chain has that match, with `"carried_by": "bo"`, `"points_before": 16` and `"points_after": 17`. It's empty if the change came straight from the confirmed, upheld or voided match.
+
+## Appeals
+
+A player has agreed to a match if they reported or confirmed it, and haven't rejected or objected to it since. A pending or appealed match shows `waiting_for`, in the report's order with winners first. It names each loser who hasn't agreed, the winners if none has, and anyone who rejected or objected and hasn't agreed since.
+
+An appealed match moves no points. From then on it shows `appeal`, with `by`, `at`, `reason`, `reply_by` and `objections`, and a rejection moves from `answered` to `appeal.rejected`. An appeal ends in one of four ways, and never just because time has passed:
+- Everyone in `waiting_for` confirms the match, even if it's for a second time.
+- The reporter withdraws it, by rejecting it.
+- A referee turns it down, by voiding it.
+- A referee upholds it, once everyone in `waiting_for` has objected, or from `reply_by` on. Before that, it gets 409 `too_soon`. The match is then `confirmed`, shows `upheld` and no `answered`, and has a revision whose `cause` is `upheld`.
+
+Data from before appeals opens as it is. Once it has an appeal, the earlier release refuses to start on it.
 
 ## Ratings and the ranking
 
@@ -63,31 +78,37 @@ With 600 players and 100,000 matches, the server took about 300 MB, a ranking un
 ## What's proved, and what's tested
 
 Proved, taking the word of the libraries for storage and sign-in:
-- After any sequence of requests, the history has just the confirmed matches that aren't void, and the rating that's read from it, for any player and time, is what replaying them from the start in the order played would give.
+- After any sequence of requests, the history has just the confirmed matches, upheld or not, that aren't void, and the rating that's read from it, for any player and time, is what replaying them from the start in the order played would give.
 - A match moves whole points that sum to zero. It costs no winner anything, and changes nobody else's rating. A bigger surprise never earns less.
 - A report comes from one of its players, and is never altered. Only a referee voids it, and it stays void.
-- A pending match begins to count just when every loser and a winner have reported or confirmed it. Each confirmation comes from the player whom it names, once, and is never altered or removed. None comes from the reporter, or from a winning reporter's partner.
+- A pending or appealed match begins to count just when every loser and a winner have agreed and nobody still disputes it, or when a referee upholds it. So it only becomes someone's loss if they agreed, or a referee upheld it after they'd objected or its `reply_by` had come.
+- Only a referee upholds a match, only while it's appealed, and only once everyone whom it's waiting for has objected or its `reply_by` has come.
+- Each confirmation comes from the player whom it names. None comes from the reporter. A second one, or one from a winning reporter's partner, only comes while the match is appealed and waiting for them.
+- A match is appealed at most once, by its reporter, while it's pending or after someone else rejected it. Its other players object at most once each, and only the reporter can then reject it.
+- No confirmation, rejection, appeal, objection or ruling is ever altered or removed, and `reply_by` never moves.
+- The `waiting_for` that's worked out for a match names just those who are holding it up, in order. Only pending and appealed matches have one.
 - Everyone in a match has joined as a player.
 - Slotting a match in or taking it out replays just the later matches to which someone now brings a different rating, once each. It still looks at every later match to find them.
-- No route changes the history without saving one revision, which is never altered. The revision names that match and says whether it was confirmed or voided. It counts the replayed matches, and lists just the players whose current rating changed, once each, with their ratings before and after.
-- The chain that's worked out for each of those players is unbroken. Each link has its match's real points before and after, and follows the player who did most to change them. That player got the change at the link before, or at the confirmed or voided match, and kept it all the way.
+- No route changes the history without saving one revision, which is never altered. The revision names that match and says whether it was confirmed, upheld or voided. It counts the replayed matches, and lists just the players whose current rating changed, once each, with their ratings before and after.
+- The chain that's worked out for each of those players is unbroken. Each link has its match's real points before and after, and follows the player who did most to change them. That player got the change at the link before, or at the confirmed, upheld or voided match, and kept it all the way.
 - The reply to `GET /ranking` has each player with enough different opponents in the 60 days up to its time, once, and nobody else. It has their replayed ratings and their counts of opponents, best first, with ties in order of name. Each rank is one more than the number of ranked players with a higher rating. Its time is in the years 1 to 9999.
 
 The proofs are about calls that return, so they don't show that a request succeeds. They start from an empty ladder, and nothing checks saved data again at startup.
 
 Checked at every write, which is refused if it breaks one:
 - A new match or revision sorts after all the earlier ones. That's what rates matches played at the same moment in the order reported. It isn't proved, and is tested across restarts, crashes and power cuts, with the clock set back.
-- A new match isn't less than 5 minutes from a pending or confirmed one of the same players. It isn't proved, and the search for those is only tested.
-- The rules above about players, reports, confirmations and voids, and about which matches are in the history.
+- A new match, or a rejected one that's appealed, isn't less than 5 minutes from a pending, appealed or confirmed one of the same players. It isn't proved, and the search for those is only tested.
+- The rules above about players, reports, confirmations, appeals and rulings, and about which matches are in the history.
 - An edit to the history has one revision, with the right match, cause and ratings. Its chains and its count of replays aren't checked then.
 
 Only tested:
 - That the table of points is Elo's formula, for every lead of up to 2,000, that everyone starts at 1500, and that "enough" opponents is 3.
-- That a report is saved as it was sent, and that confirming, rejecting or voiding does just that, to the match that was named.
+- That a report is saved as it was sent, and that confirming, rejecting, appealing, objecting, upholding or voiding does just that, to the match that was named.
+- That `reply_by` is `APPEAL_HOURS` after the appeal.
 - That joining never makes someone a referee, and that a retired referee is shut out for good.
 - That a report is refused if it repeats another, is in the future, has an impossible score or is over the daily limit.
 - That a ranking with no `at` is for the present.
-- Finding a player by name, finding their history and revisions, and copying those and the chains into replies.
+- Finding a player by name, finding their history, their revisions and the matches that are waiting for them, and copying those and the chains into replies.
 - Whom a link follows when several players did as much.
-- That data from before today's rules on confirmations and repeats opens, with the same ratings. test/upgrade.py tries one sample.
+- That data from before today's rules on confirmations, repeats and appeals opens, with the same ratings, and that its matches can be appealed. test/upgrade.py tries two samples.
 - That fair requests succeed, and the JSON of every reply, including with concurrent callers, crashes and a failing disk. src/main.tests compares the simulated server with a plain ladder, and test/season.py compares the built one with a separate full replay. slow/long_history.py does that with 380,000 matches.
