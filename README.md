@@ -73,7 +73,7 @@ Data from before appeals opens as it is. Once it has an appeal, the earlier rele
 
 Everyone starts at 1500. Each winner gains, and each loser loses, 32 / (1 + 10^(lead / 400)) points, to the nearest whole one, where the lead is the winners' average rating less the losers'. The ranking has those who met at least 3 different opponents in the 60 days up to its time.
 
-With 600 players and 100,000 matches, the server took about 300 MB, a ranking under 0.1 s, and voiding the very first match about 0.5 s. That time grows with the history, to 5 to 7 s at 380,000 matches. Reads go on meanwhile, but other writes wait. Such a replay has to finish within 30 s, and needs a memory limit (`STET_MEMORY`, or else the machine's) of about four times what the server takes at startup. Otherwise it fails, and the match stays as it was.
+With 600 players and 100,000 matches, the server took about 300 MB, a ranking under 0.1 s, and voiding the very first match about 0.5 s. That time grows with the history, to 5 to 7 s at 380,000 matches, and is the same for confirming or upholding such a match. Reads go on meanwhile, but other writes wait. Such a replay has to finish within 30 s, and needs a memory limit (`STET_MEMORY`, or else the machine's) of about four times what the server takes at startup. Otherwise it fails, and the match stays as it was.
 
 ## What's proved, and what's tested
 

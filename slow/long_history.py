@@ -1,7 +1,7 @@
 #!/usr/bin/env python3
 """Edits the oldest matches of a history that's too long to replay within the server library's usual
 limits on a request's CPU time, its memory and the size of a change, and ranks all of its matches at
-once. It takes about 15 minutes. From the project's top, run:
+once. It takes 15 to 20 minutes. From the project's top, run:
 
     stet build && PROGRAM=tmp/main PORT=8091 slow/long_history.py
 """
