@@ -1,7 +1,7 @@
 # Notes
 
 ## Open questions
-- **Should a player be able to hold off an appeal with reports of their own?** A loser who rejects a match can report the same players for the same time, and the appeal then gets 409 `already_reported`, as the owner asked. Once that report is rejected or voided, the loser can make another, if they're quicker than the appeal. Only the daily limit on reports stops that.
+- **What should become of a match once its rival counts?** An appeal can now leave two matches of the same players open, less than 5 minutes apart, and the ticket doesn't say what happens if both are confirmed or upheld. Rule 9 says that only one counts. So the confirmation or upholding that would make the second count gets 409 `already_reported`, until a referee voids the first. Nothing closes the second: it stays pending or appealed, with its `waiting_for`, until it's rejected or voided.
 
 ## Rules that must always hold
 1. My rating is the one I'd have if every confirmed match, upheld or not, were replayed in the order played, however late it was reported.
@@ -16,6 +16,8 @@
 10. A retired referee never changes anything again.
 11. No confirmation, rejection, appeal, objection or ruling ever disappears from its match, or is altered.
 12. Nothing ever counts just because time has passed.
+13. A match that doesn't count never stops me from appealing mine.
+14. An appeal changes no other match, and nobody's rating.
 
 ## Other rules
 - Anyone who can reach the service may join. Nothing checks that they're at the college, or that they have only one account, and a player can't be shut out.
@@ -23,7 +25,8 @@
 - Each player has one rating, for both singles and doubles.
 - A past ranking is the corrected one, so a late result or a void changes it.
 - A result can be reported however late, but not for a time after the server's clock, or before year 1.
-- Saved matches of the same players that are less than 5 minutes apart stay, and each that's pending can still be confirmed, rejected, voided or appealed.
+- Matches of the same players that were saved less than 5 minutes apart before rule 9 stay, and both can count. The exception is a pair whose first-reported match was rejected and then appealed, since the data doesn't show that such a pair is older than the rule.
+- A match whose rival counts can still be objected to, rejected or voided, be confirmed by anyone whose word wouldn't make it count, and be appealed if it's pending. Any other reason to refuse a confirmation or an upholding comes before `already_reported`.
 - A report only repeats a match with exactly the same players, so someone can have two matches at once with different ones.
 - To correct a match, reject or void it and report it again. That makes a new match, which needs its own confirmations.
 - A match has 1 to 99 games, of 0 to 999 points a side. No game is drawn, and the winners win most of them. Games needn't be to 11, and the margin doesn't affect the points.
