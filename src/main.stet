@@ -10,6 +10,8 @@
 //   objection or a ruling is altered or lost. `State.rules` refuses those too.
 // - One match counts twice. `State.rules` refuses a new one, or the appeal of a rejected one, if
 //   its players already have a pending, appealed or confirmed match less than 5 minutes from it.
+//   It also refuses to let a match begin to count that close to one that does, unless the pair is
+//   plainly older than the rule.
 // - A retired referee changes something. Their account is disabled before any request is served,
 //   and package.stet lets no code enable it or free its name.
 // - Someone is ranked twice, out of place or with too few recent opponents, or is left out with

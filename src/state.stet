@@ -5,7 +5,7 @@ import server/saved_state { Tx }
 import server/store
 import ./elo { Lineup }
 import ./history { History, Rewrite, Slot }
-import ./matches { Act, Answer, Appeal, Games, Match, Reason, Report, Verdict, Ruling }
+import ./matches { Act, Answer, Appeal, Games, Match, Reason, Report, Ruling, Status, Verdict }
 import ./tracing { Trace }
 
 pub data Player { name: Text }
@@ -21,7 +21,7 @@ pub data MatchIndexes {
   player: store.Index<Text>,
   status: store.Index<Text>,
   reporter: store.Index<(Text, Moment)>,
-  meeting: store.Index<(Text, Moment)>,  // everyone who played, and when
+  meeting: store.Index<(Text, Text, Moment)>,  // everyone who played, the status, and when
   waiting_for: store.Index<Text>,
 }
 
@@ -33,7 +33,7 @@ pub MatchIndexes is store.Indexes<Text, Match> {
     @status.add(entry.status().name)
     for player in entry.waiting_for() else [] { @waiting_for.add(player) }
     if entry.status() is :pending | :appealed | :confirmed {
-      @meeting.add_unique((players_key(lineup), played_at))
+      @meeting.add((players_key(lineup), entry.status().name, played_at))
     }
   }
 }
@@ -93,20 +93,36 @@ pub fn State.names_of(self, side: [Text]) -> List<Text> { side.map(id => @name_o
 
 const min_gap_minutes = 5
 
-// Counts the matches that the same players played at about the same time, and that may yet count
-// or already do.
-fn State.count_matches_like(self, report: Report) -> Int {
+type Meetings = store.Iter<Text, Match, store.InMemory, store.ByIndex<(Text, Text, Moment)>>
+
+// The matches with that status that the same players played at about the same time. Rejected and
+// voided ones aren't indexed.
+fn State.matches_like(self, report: Report, status: Status) -> Meetings {
   (key, gap) = (players_key(report.lineup), 1m * min_gap_minutes)
-  meetings = @matches.all_by(it => it.meeting)
-  meetings.after((key, report.played_at - gap)).before((key, report.played_at + gap)).count()
+  @matches
+    .all_by(it => it.meeting)
+    .after((key, status.name, report.played_at - gap))
+    .before((key, status.name, report.played_at + gap))
 }
 
-fn State.refuse_repeat(self, report: Report) {
-  if @count_matches_like(report) > 0 {
-    fail error.conflict(
-      "These players already have a match less than {min_gap_minutes} minutes from that time.",
-      code: "already_reported",
-    )
+// Counts those that may yet count or already do.
+fn State.count_matches_like(self, report: Report) -> Int {
+  [Status.pending, :appealed, :confirmed].sum(status => @matches_like(report, status).count())
+}
+
+fn already_reported() -> error.Error {
+  error.conflict(
+    "These players already have a match less than {min_gap_minutes} minutes from that time.",
+    code: "already_reported",
+  )
+}
+
+// Of two close matches, only one may count, unless both are older than that rule. They must be if
+// the first to be reported was never rejected, since it would otherwise have blocked the second.
+fn State.refuse_second_count(self, id: Str, entry: Match) {
+  for (other_id, other) in @matches_like(entry.report, :confirmed).to_list() {
+    first = if id < other_id { entry } else { other }
+    if first.appeal?.rejected is not none { fail already_reported() }
   }
 }
 
@@ -130,7 +146,7 @@ pub fn State.add_report(
     )
   }
 
-  @refuse_repeat(entry.report)
+  if @count_matches_like(entry.report) > 0 { fail already_reported() }
   id = tx.new_id()
   @matches.insert(id, entry)
   id
@@ -139,6 +155,7 @@ pub fn State.add_report(
 pub fn State.add_answer(edit self, edit tx: Tx, id: Str, verdict: Verdict) {
   var entry = error.found(@matches.get(id))
   entry.add_answer(Answer { verdict, act: act_of(tx) })
+  if entry.status() is :confirmed { @refuse_second_count(id, entry) }
   @matches.put(id, entry)
   if entry.status() is :confirmed { @revise(edit tx, id, entry.report, :confirmed) }
 }
@@ -147,7 +164,7 @@ pub fn State.add_appeal(edit self, edit tx: Tx, id: Str, reason: Reason, time_to
   var entry = error.found(@matches.get(id))
   was_rejected = entry.status() is :rejected
   entry.add_appeal(act_of(tx), reason, time_to_reply)
-  if was_rejected { @refuse_repeat(entry.report) }
+  if was_rejected and @count_matches_like(entry.report) > 0 { fail already_reported() }
   @matches.put(id, entry)
 }
 
@@ -164,6 +181,7 @@ pub fn State.uphold(edit self, edit tx: Tx, id: Str, reason: Reason) {
 
   var entry = error.found(@matches.get(id))
   entry.uphold(ruling_of(tx, reason))
+  @refuse_second_count(id, entry)
   @matches.put(id, entry)
   @revise(edit tx, id, entry.report, :upheld)
 }
@@ -240,6 +258,16 @@ pub State is saved_state.Stored {
     })
 
     tx.guard_rule("a new or revived match doesn't repeat another", none_repeat)
+
+    none_count_twice = after.matches.all_changes(before.matches, (id, was, now) => {
+      entry = now else return true
+      if was?.status() == :confirmed or entry.status() is not :confirmed { return true }
+      after.matches_like(entry.report, :confirmed).to_list().all(((other_id, other)) => {
+        not excludes(id, entry, other_id) and not excludes(other_id, other, id)
+      })
+    })
+
+    tx.guard_rule("a match that both sides report counts once", none_count_twice)
 
     answers_are_fair = after.matches.all_changes(before.matches, (_, was, now) => {
       was?.answer == now?.answer
@@ -358,6 +386,12 @@ pub State is saved_state.Stored {
       }
     }
   }
+}
+
+// A match that was rejected may have had a rival reported meanwhile. Any other close pair is older
+// than the rule against repeats.
+fn excludes(id: Str, entry: Match, other_id: Str) -> Bool {
+  id < other_id and entry.appeal is some(appeal) and appeal.rejected is not none
 }
 
 // A rejection that's appealed has to move to the appeal. Any other answer is final.

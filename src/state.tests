@@ -398,6 +398,42 @@ test "an appeal that nobody answers can be upheld from the very moment of reply_
   }
 }
 
+// Ann has appealed two matches, and Cy had rejected those in `revived`. The rival now counts, and
+// "m" only needs Cy's word or a referee's.
+fn with_counted_rival(rival_id: Str, gap: Duration, revived: [Str]) -> State {
+  var state = with_players()
+  for (id, played_at) in [("m", Moment.epoch()), (rival_id, Moment.epoch() - gap)] {
+    var entry = awaiting_cy(Report { ..doubles(), played_at })
+    if revived.has(id) {
+      entry.add_answer(Answer { verdict: :rejected, act: act_by("cy") })
+    }
+
+    entry.add_appeal(act_by("ann"), "we won", 0s)
+    state.matches.put(id, entry)
+  }
+
+  confirm_under(edit state, rival_id, "")
+  state
+}
+
+test "of two close matches only one counts, unless they're plainly older than that rule" {
+  (rival_id, revived) = (each("l", "n"), each("", "l", "m", "n", "l m n").words().list())
+  gap = each(0s, 5m - 1us, 1us - 5m, 5m, -5m)
+  before = with_counted_rival(rival_id, gap, revived)
+  is_refused = -5m < gap < 5m and revived.has(if rival_id == "l" { "l" } else { "m" })
+
+  rule = if is_refused { some("a match that both sides report counts once") } else { none }
+  expect broken_rule(before, "cy", state => force_confirm(edit state, "cy")) == rule
+  expect rule_against_referee(before, state => force_uphold(edit state)) == rule
+
+  var state = copy before, tx = saved_state.fake_tx("cy", Moment.epoch())
+  if is_refused {
+    expect state.add_answer(edit tx, "m", :confirmed) fails error.Error { status: 409, .. }
+  } else {
+    expect state.add_answer(edit tx, "m", :confirmed) succeeds
+  }
+}
+
 // An earlier rule refuses any change that would break this one, so its test is called directly.
 test "a loser is only overruled by a referee, after objecting or running out of time" {
   var state = with_appeal()
