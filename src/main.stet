@@ -8,9 +8,9 @@
 //   they'd objected or `reply_by` had come. `State.rules` refuses that, whichever route tries.
 // - A player upholds or voids a match, or its report, a confirmation, a rejection, its appeal, an
 //   objection or a ruling is altered or lost. `State.rules` refuses those too.
-// - One match counts twice. `State.rules` refuses a new one, or the appeal of a rejected one, if
-//   its players already have a pending, appealed or confirmed match less than 5 minutes from it.
-//   It also refuses to let a match begin to count that close to one that does, unless the pair is
+// - One match counts twice. `State.rules` refuses a new one if its players already have a pending,
+//   appealed or confirmed match less than 5 minutes from it. If that one is confirmed, it refuses
+//   the appeal of a rejected match too, and lets no other begin to count, unless the pair is
 //   plainly older than the rule.
 // - A retired referee changes something. Their account is disabled before any request is served,
 //   and package.stet lets no code enable it or free its name.

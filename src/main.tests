@@ -466,15 +466,13 @@ test "a match can't be appealed once it's withdrawn, confirmed or voided" {
   })
 }
 
-test "an appealed match blocks repeats, until it's withdrawn or voided" {
+test "an appealed match blocks new reports, and can be withdrawn or voided" {
   with_server(() => {
     (ann, bo) = (sign_up("ann"), sign_up("bo"))
     hers = report(ann, "ann", "bo", "2027-01-04T18:30:00Z")
     expect reject(bo, hers).status() == 200
     his = report(bo, "bo", "ann", "2027-01-04T18:32:00Z")
-    expect refusal(appeal(ann, hers)) == "409 already_reported"
     expect reject(ann, his).status() == 200 and appeal(ann, hers).status() == 200
-    expect refusal(appeal(bo, his)) == "409 already_reported"
     expect refusal(bo.post("/matches", result("bo", "ann", "2027-01-04T18:34:00Z")))
       == "409 already_reported"
 
@@ -490,7 +488,7 @@ test "an appealed match blocks repeats, until it's withdrawn or voided" {
   })
 }
 
-test "when two appeals and a report of the same match come at once, one gets through" {
+test "when two appeals and a report of the same match come at once, both appeals get through" {
   with_server(() => {
     (ann, bo) = (sign_up("ann"), sign_up("bo"))
     hers = reject(bo, report(ann, "ann", "bo", "2027-01-04T18:30:00Z")).text_at("id")
@@ -501,7 +499,15 @@ test "when two appeals and a report of the same match come at once, one gets thr
       else => bo.post("/matches", result("bo", "ann", "2027-01-04T18:34:00Z")).status()
     }))
 
-    expect statuses.sorted() is [200 | 201, 409, 409]
+    expect statuses[..2] == [200, 200]
+    if statuses[2] != 409 {
+      // The report only gets through if it came first.
+      reported_at = time_at(get("/matches?status=pending"), "items.0.reported.at")
+      expect statuses[2] == 201
+      for id in [hers, his] {
+        expect reported_at <= time_at(get("/matches/{id}"), "appeal.at")
+      }
+    }
   })
 }
 
@@ -704,6 +710,152 @@ test "when an appeal is upheld, confirmed and withdrawn at once, only one of tho
     causes = listed("/matches/{id}/revisions", "cause").join(" ")
     expect causes == ["upheld", "confirmed", ""][statuses.find(200) else never]
     expect ratings()[0] == if statuses[2] == 200 { 1500 } else { 1516 }
+  })
+}
+
+// ## Rival reports
+
+fn january_4(time: Str) -> Text { "2027-01-04T{time}Z" }
+
+// Ann reports that she beat Bo at 18:30, and he rejects it. Returns both of them, and the match.
+fn rejected_win() -> (TestClient, TestClient, Text) {
+  (ann, bo) = (sign_up("ann"), sign_up("bo"))
+  id = report(ann, "ann", "bo", january_4("18:30:00"))
+  expect reject(bo, id).status() == 200
+  (ann, bo, id)
+}
+
+test "a pending report doesn't hold off an appeal, and can be appealed in its turn" {
+  with_server(() => {
+    (ann, bo, hers) = rejected_win()
+    his = report(bo, "bo", "ann", january_4("18:32:00"))
+    pending = get("/matches/{his}")
+    appealed = appeal(ann, hers)
+    expect progress(appealed) == "appealed" and waiting(appealed) == "bo"
+    expect appealed.text_at("appeal.rejected.by") == "bo" and time_to_reply(appealed) == 72h
+    expect progress(pending) == "pending" and waiting(pending) == "ann"
+    expect get("/matches/{his}").body == pending.body and ratings() == [1500, 1500]
+    expect refusal(ann.post("/matches", result("ann", "bo", january_4("18:34:00"))))
+      == "409 already_reported"
+
+    expect reject(ann, his).status() == 200 and appeal(bo, his).status() == 200
+    expect reject(bo, his).status() == 200 and refusal(appeal(bo, his)) == "409 already_rejected"
+    expect confirm(bo, hers).status() == 200 and ratings() == [1516, 1484]
+  })
+}
+
+test "the referee sees both sides' appeals, even for the very same moment" {
+  with_server(() => {
+    (ann, bo, hers) = rejected_win()
+    his = report(bo, "bo", "ann", january_4("18:30:00"))
+    expect appeal(bo, his).status() == 200 and appeal(ann, hers).status() == 200
+
+    start([])
+    expect listed("/matches?status=appealed", "id") == [his, hers]
+    expect listed("/matches?waiting_for=ann", "id") == [his]
+    expect listed("/matches?waiting_for=bo", "id") == [hers]
+    referee = log_in("ref")
+    expect void(referee, his).status() == 200 and refusal(uphold(referee, hers)) == "409 too_soon"
+    expect object(bo, hers).status() == 200 and uphold(referee, hers).status() == 200
+    expect ratings() == [1516, 1484]
+  })
+}
+
+test "an appeal can be upheld while a rival report is pending" {
+  with_server(() => {
+    start(["APPEAL_HOURS=0"])
+    (ann, bo, hers) = rejected_win()
+    _ = report(bo, "bo", "ann", january_4("18:29:00"))
+    expect appeal(ann, hers).status() == 200
+    upheld = uphold(log_in("ref"), hers)
+    expect progress(upheld) == "confirmed" and upheld.int_at("points") == 16
+    expect listed("/matches/{hers}/revisions", "cause") == ["upheld"] and ratings() == [1516, 1484]
+  })
+}
+
+test "a match that counts holds off an appeal, until it's voided" {
+  is_upheld = each(false, true)
+  with_server(() => {
+    start(["APPEAL_HOURS=0"])
+    ((ann, bo, hers), referee) = (rejected_win(), log_in("ref"))
+    his = report(bo, "bo", "ann", january_4("18:34:59"))
+    if is_upheld {
+      expect appeal(bo, his).status() == 200 and uphold(referee, his).status() == 200
+    } else {
+      expect confirm(ann, his).status() == 200
+    }
+
+    expect refusal(appeal(bo, hers)) == "403 not_the_reporter"
+    expect refusal(appeal(ann, hers)) == "409 already_reported"
+    rejected = get("/matches/{hers}")
+    expect progress(rejected) == "rejected" and not rejected.contains(`"appeal"`)
+    expect void(referee, his).status() == 200 and appeal(ann, hers).status() == 200
+    expect ratings() == [1500, 1500]
+  })
+}
+
+test "a match that counts doesn't hold off an appeal from 5 minutes away" {
+  with_server(() => {
+    (ann, bo, hers) = rejected_win()
+    for time in ["18:25:00", "18:35:00"] {
+      expect confirm(ann, report(bo, "bo", "ann", january_4(time))).status() == 200
+    }
+
+    expect appeal(ann, hers).status() == 200 and progress(confirm(bo, hers)) == "confirmed bo"
+  })
+}
+
+test "an appeal leaves a rival report of doubles with its confirmations" {
+  with_server(() => {
+    [ann, bo, cy, _] = ["ann", "bo", "cy", "di"].map(name => sign_up(name)) else never
+    hers = report(ann, "ann bo", "cy di", january_4("18:30:00"))
+    expect reject(cy, hers).status() == 200
+    rival = report(cy, "cy di", "ann bo", january_4("18:26:00"))
+    pending = confirm(bo, rival)
+    expect progress(pending) == "pending bo" and waiting(pending) == "ann"
+    expect waiting(appeal(ann, hers)) == "cy di" and get("/matches/{rival}").body == pending.body
+    expect reject(ann, hers).status() == 200 and confirm(ann, rival).status() == 200
+    expect ratings() == [1484, 1484, 1516, 1516]
+  })
+}
+
+test "once one of two rivals counts, the other can't until the first is voided" {
+  (time, is_hers_first) = (each("18:25:01", "18:30:00", "18:34:59"), each(true, false))
+  with_server(() => {
+    ((ann, bo, hers), referee) = (rejected_win(), log_in("ref"))
+    his = report(bo, "bo", "ann", january_4(time))
+    expect appeal(ann, hers).status() == 200 and appeal(bo, his).status() == 200
+    (first, second) = if is_hers_first { (hers, his) } else { (his, hers) }
+    (first_loser, second_loser) = if is_hers_first { (bo, ann) } else { (ann, bo) }
+    expect confirm(first_loser, first).status() == 200
+    expect refusal(uphold(referee, second)) == "409 too_soon"
+    objected = object(second_loser, second)
+
+    start([])
+    expect refusal(confirm(second_loser, second)) == "409 already_reported"
+    expect refusal(uphold(referee, second)) == "409 already_reported"
+    expect get("/matches/{second}").body == objected.body
+    expect ratings() == if is_hers_first { [1516, 1484] } else { [1484, 1516] }
+
+    expect void(referee, first).status() == 200 and uphold(referee, second).status() == 200
+    expect ratings() == if is_hers_first { [1484, 1516] } else { [1516, 1484] }
+  })
+}
+
+test "when two rivals are confirmed and upheld at once, only one counts" {
+  with_server(() => {
+    start(["APPEAL_HOURS=0"])
+    ((ann, bo, hers), referee) = (rejected_win(), log_in("ref"))
+    his = report(bo, "bo", "ann", january_4("18:31:00"))
+    expect appeal(ann, hers).status() == 200
+    statuses = simulate(only: [], () => tasks.map_index(3, i => match i {
+      0 => confirm(ann, his).status()
+      1 => confirm(bo, hers).status()
+      else => uphold(referee, hers).status()
+    }))
+
+    expect statuses.sorted() == [200, 409, 409]
+    expect ratings() == if statuses[0] == 200 { [1484, 1516] } else { [1516, 1484] }
   })
 }
 
@@ -1082,12 +1234,17 @@ fn Entry.waiting_for(self) -> List<Text> {
   (@played.winners + @played.losers).filter(name => names_due.has(name))
 }
 
+fn Entry.is_like(self, played: Played, played_at: Moment) -> Bool {
+  max(@played_at - played_at, played_at - @played_at) < 5m
+    and everyone_in(@played) == everyone_in(played)
+}
+
 fn Ladder.has_room_for(self, played: Played, played_at: Moment) -> Bool {
-  @entries.all(entry => {
-    entry.is_closed()
-      or max(entry.played_at - played_at, played_at - entry.played_at) >= 5m
-      or everyone_in(entry.played) != everyone_in(played)
-  })
+  @entries.all(entry => entry.is_closed() or not entry.is_like(played, played_at))
+}
+
+fn Ladder.already_counts(self, played: Played, played_at: Moment) -> Bool {
+  @entries.any(entry => entry.status == "confirmed" and entry.is_like(played, played_at))
 }
 
 // Returns false if these players already have a match at about that time.
@@ -1107,7 +1264,7 @@ fn Ladder.report(edit self, club: Club, when: When, played: Played, seat: Seat) 
 }
 
 fn Ladder.confirm(edit self, club: Club, at: Int, seat: Seat) {
-  Entry { id, played, reporter, confirmers, status, .. } = copy @entries[at]
+  Entry { id, played_at, played, reporter, confirmers, status, .. } = copy @entries[at]
   player = player_at(played, seat)
   reply = confirm(club[player], id)
   is_awaited = status == "appealed" and @entries[at].waiting_for().has(player)
@@ -1119,11 +1276,19 @@ fn Ladder.confirm(edit self, club: Club, at: Int, seat: Seat) {
   } else if not is_awaited and confirmers.has(player) {
     expect refusal(reply) == "409 already_answered"
   } else {
+    var entry = copy @entries[at]
+    entry.confirmers.push(player)
+    entry.agreed.add(player)
+    _ = entry.disputing.swap_remove(player)
+    would_count = entry.waiting_for().is_empty()
+    if would_count and @already_counts(played, played_at) {
+      expect refusal(reply) == "409 already_reported"
+      return
+    }
+
     expect reply.status() == 200
-    @entries[at].confirmers.push(player)
-    @entries[at].agreed.add(player)
-    _ = @entries[at].disputing.swap_remove(player)
-    if @entries[at].waiting_for().is_empty() { @revise(at, "confirmed") }
+    @entries[at] = entry
+    if would_count { @revise(at, "confirmed") }
   }
 }
 
@@ -1153,7 +1318,7 @@ fn Ladder.appeal(edit self, club: Club, at: Int, seat: Seat) {
     expect refusal(reply) == "403 not_the_reporter"
   } else if status != "pending" and (status != "rejected" or rejecters.has(reporter)) {
     expect refusal(reply) == "409 already_{status}"
-  } else if status == "rejected" and not @has_room_for(played, played_at) {
+  } else if status == "rejected" and @already_counts(played, played_at) {
     expect refusal(reply) == "409 already_reported"
   } else {
     expect reply.status() == 200
@@ -1184,11 +1349,14 @@ fn Ladder.uphold(edit self, referee: TestClient, at: Int) {
   reply = uphold(referee, entry.id)
   if entry.status != "appealed" {
     expect refusal(reply) == "409 not_appealed"
-  } else if entry.appeal_hours == 0 or entry.waiting_for().all(name => entry.objectors.has(name)) {
+  } else if entry.appeal_hours != 0
+      and entry.waiting_for().any(name => not entry.objectors.has(name)) {
+    expect refusal(reply) == "409 too_soon"
+  } else if @already_counts(entry.played, entry.played_at) {
+    expect refusal(reply) == "409 already_reported"
+  } else {
     expect reply.status() == 200
     @revise(at, "upheld")
-  } else {
-    expect refusal(reply) == "409 too_soon"
   }
 }
 

@@ -164,7 +164,10 @@ pub fn State.add_appeal(edit self, edit tx: Tx, id: Str, reason: Reason, time_to
   var entry = error.found(@matches.get(id))
   was_rejected = entry.status() is :rejected
   entry.add_appeal(act_of(tx), reason, time_to_reply)
-  if was_rejected and @count_matches_like(entry.report) > 0 { fail already_reported() }
+  if was_rejected and @matches_like(entry.report, :confirmed).count() > 0 {
+    fail already_reported()
+  }
+
   @matches.put(id, entry)
 }
 
@@ -250,10 +253,10 @@ pub State is saved_state.Stored {
     proved require kept_lineups
 
     // Only new and revived matches are tested, since closer pairs used to be allowed.
-    none_repeat = after.matches.all_changes(before.matches, (_, was, now) => match (was, now) {
+    none_repeat = after.matches.all_changes(before.matches, (id, was, now) => match (was, now) {
       (none, some(new)) => after.count_matches_like(new.report) <= 1
-      (some(earlier), some(entry)) if earlier.status() is :rejected =>
-        entry.status() is :rejected or after.count_matches_like(entry.report) <= 1
+      (some(earlier), some(entry)) if earlier.status() is :rejected => entry.status() is :rejected
+        or after.matches_like(entry.report, :confirmed).keys().all(other => other == id)
       _ => true
     })
 

@@ -267,9 +267,12 @@ test "another player's rejection moves to the appeal, and the reporter's is fina
     == fair_answer
 }
 
-test "a revived match doesn't repeat another" {
+test "a revived match doesn't repeat a confirmed one" {
   var before = with_rejection_by("di")
-  before.matches.put("n", Match(Report { ..doubles(), played_at: Moment.epoch() - 1m }))
+  before.matches.put("n", awaiting_cy(Report { ..doubles(), played_at: Moment.epoch() - 1m }))
+  expect is_allowed(before, "ann", state => force_appeal(edit state, appeal_against("di")))
+
+  confirm_under(edit before, "n", "1")
   expect broken_rule(before, "ann", state => force_appeal(edit state, appeal_against("di")))
     == no_repeats
 }

@@ -69,7 +69,7 @@ def check_old_matches():
 
 def appeal_old_repeats():
     _, first, second, _, _, rejected, _ = call("/matches")["items"][::-1]
-    assert refusal("ed", "appeal", rejected) == "already_reported"
+    assert act("ed", "appeal", rejected, REASON) == ["appealed"]
     for match in [first, second]:
         assert act("x", "appeal", match, REASON) == ["appealed"]
         assert act("ref", "uphold", match, REASON) == ["confirmed"]
