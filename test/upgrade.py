@@ -14,6 +14,9 @@ It has these matches, in the order reported, each by its first winner:
 
 data_before_appeals.tar.gz has three wins that ann reported over bo, a day apart. The first is
 pending, bo rejected the second, and he confirmed the third.
+
+data_with_held_off_appeal.tar.gz was saved when any open match blocked an appeal. Ann reported
+beating bo at 18:30, and he rejected it. He reported beating her at the same moment, and appealed.
 """
 import os
 import sys
@@ -39,9 +42,9 @@ def act(name, verb, match, body={}):
     return progress(call(f"/matches/{match['id']}/{verb}", body, name))
 
 
-def refusal(name, verb, match):
+def refusal(name, verb, match, body=REASON):
     sign_in("/login", name)
-    return call(f"/matches/{match['id']}/{verb}", REASON, name, refused=409)["error"]
+    return call(f"/matches/{match['id']}/{verb}", body, name, refused=409)["error"]
 
 
 def check_old_matches():
@@ -68,12 +71,21 @@ def check_old_matches():
 
 
 def appeal_old_repeats():
-    _, first, second, _, _, rejected, _ = call("/matches")["items"][::-1]
+    _, first, second, pending, _, rejected, repeat = call("/matches")["items"][::-1]
     assert act("ed", "appeal", rejected, REASON) == ["appealed"]
     for match in [first, second]:
         assert act("x", "appeal", match, REASON) == ["appealed"]
         assert act("ref", "uphold", match, REASON) == ["confirmed"]
     assert ratings("x", "y") == [1531, 1469]
+
+    # Only an old release could have saved the rejected match after `pending`, so both may count.
+    # But today's could have saved `repeat` after the rejection.
+    assert act("ref", "uphold", rejected, REASON) == ["confirmed"]
+    for match in [pending, repeat]:
+        assert act("gus", "confirm", match) == ["pending", "gus"]
+    assert act("hal", "confirm", pending) == ["confirmed", "gus", "hal"]
+    assert refusal("hal", "confirm", repeat, {}) == "already_reported"
+    assert ratings("ed", "hal") == [1531, 1469]
 
 
 def appeal_saved_matches():
@@ -89,6 +101,17 @@ def appeal_saved_matches():
     matches = call("/matches")["items"][::-1]
     assert [match["points"] for match in matches] == [16, 15, 13] and ratings("ann") == [1544]
     assert matches[1]["appeal"]["rejected"] == rejected["answered"]
+
+
+def make_held_off_appeal():
+    his, hers = call("/matches")["items"]
+    assert his["status"] == "appealed" and his["appeal"]["reply_by"] == "2027-01-11T18:00:04.789Z"
+    assert act("ann", "appeal", hers, REASON) == ["appealed"]
+    assert call(f"/matches/{his['id']}") == his and ratings("ann", "bo") == [1500, 1500]
+
+    assert act("ref", "uphold", hers, REASON) == ["confirmed"]
+    assert refusal("ann", "confirm", his, {}) == "already_reported"
+    assert ratings("ann", "bo") == [1516, 1484]
 
 
 def with_data(archive_name, check):
@@ -108,3 +131,4 @@ os.environ["APPEAL_HOURS"] = "0"
 with_data("old_data.tar.gz", check_old_matches)
 with_data("old_data.tar.gz", appeal_old_repeats)
 with_data("data_before_appeals.tar.gz", appeal_saved_matches)
+with_data("data_with_held_off_appeal.tar.gz", make_held_off_appeal)
