@@ -1482,6 +1482,44 @@ test "each step of many disputes over doubles agrees with the plain ladder" {
   })
 }
 
+// Nor does it often leave several matches of the same players open at once.
+test "each step of many disputes between rival reports agrees with the plain ladder" {
+  set_time_limit(120s)
+  with_server(() => {
+    start(["APPEAL_HOURS=0"])
+    (club, referee) = (club_of(names.join(" ")), log_in("ref"))
+    var rng = random.new(1), ladder = Ladder { appeal_hours: 0 }
+    for round in 0..40 {
+      (first, side) = (ladder.entries.size, 1 + round % 2)
+      played = Played { winners: names[..side], losers: names[side..2 * side] }
+      for places in 0..4 {
+        expect ladder.report(club, rng.below(5), rotated(played, places), 0)
+        ladder.reject(club, first + places, side)
+      }
+
+      for _ in 0..24 {
+        (at, seat) = (first + rng.below(4), rng.below(4))
+        match rng.below(12) {
+          0 => ladder.reject(club, at, seat)
+          1 => ladder.void(referee, at)
+          2 | 3 => ladder.uphold(referee, at)
+          4 | 5 | 6 => ladder.confirm(club, at, seat)
+          7 => { _ = ladder.report(club, rng.below(5), played, seat) }
+          else => ladder.appeal(club, at, 0)
+        }
+      }
+
+      for entry in ladder.entries[first..] { entry.compare_with_server() }
+      expect ratings() == names.map(name => rating_in(ratings_after(ladder.counted()), name))
+      for at in first..ladder.entries.size { ladder.void(referee, at) }
+    }
+
+    for cause in ["confirmed", "upheld"] {
+      expect ladder.changes["ann"].count(change => change.contains(cause)) >= 5
+    }
+  })
+}
+
 // ## A long history
 
 // The usual limits on a request, shrunk until a short history is as much for them as a long one.

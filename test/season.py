@@ -173,6 +173,32 @@ def read_largest_pages():
         assert rest["next"] is None
 
 
+def pile_up_appeals():
+    """Four new players each make a day's reports for the same moment, and appeal them all."""
+    players = ["ann", "bo", "cy", "di"]
+    for name in players:
+        sign_in("/join", name)
+    pile = []
+    for _ in range(200):
+        for name in players:
+            rest = [other for other in players if other != name]
+            body = {"winners": [name, rest[0]], "losers": rest[1:], "games": LONGEST_GAMES}
+            body["played_at"] = (NOW - 3 * SEASON).isoformat()
+            match_id = call("/matches", body, name)["id"]
+            call(f"/matches/{match_id}/reject", {}, rest[1])
+            pile.append((match_id, name, rest[1:]))
+    for match_id, name, _ in pile:
+        call(f"/matches/{match_id}/appeal", LONGEST_REASON, name)
+
+    for match_id, _, losers in pile[:2]:
+        for name in losers:
+            call(f"/matches/{match_id}/object", LONGEST_REASON, name)
+    call(f"/matches/{pile[0][0]}/uphold", LONGEST_REASON, "ref")
+    refusal = call(f"/matches/{pile[1][0]}/uphold", LONGEST_REASON, "ref", refused=409)
+    assert refusal["error"] == "already_reported"
+    assert [call(f"/players/{name}")["rating"] for name in players] == [1516, 1516, 1484, 1484]
+
+
 def main():
     random.seed(1)
     # Each match is entered up to four days after it was played.
@@ -195,6 +221,7 @@ def main():
         slowest["restart"] = time.monotonic() - began
         compare_with_replay()
         read_largest_pages()
+        pile_up_appeals()
     finally:
         server.kill()
         server.wait()
