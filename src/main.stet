@@ -12,6 +12,9 @@
 //   appealed or confirmed match less than 5 minutes from it. If that one is confirmed, it refuses
 //   the appeal of a rejected match too, and lets no other begin to count, unless the pair is
 //   plainly older than the rule.
+// - A match that doesn't count holds off an appeal. Only confirmed ones are searched, which
+//   main.tests compares with a plain ladder.
+// - An appeal changes another match, or a rating. See the claims of `State.add_appeal`.
 // - A retired referee changes something. Their account is disabled before any request is served,
 //   and package.stet lets no code enable it or free its name.
 // - Someone is ranked twice, out of place or with too few recent opponents, or is left out with

@@ -161,6 +161,11 @@ pub fn State.add_answer(edit self, edit tx: Tx, id: Str, verdict: Verdict) {
 }
 
 pub fn State.add_appeal(edit self, edit tx: Tx, id: Str, reason: Reason, time_to_reply: Duration) {
+  // It appeals that match, and changes no other, nor anyone's rating.
+  claim if succeeds { @matches.row(id)?.status() == :appealed }
+  claim @matches.differs_only_at(old @matches, id)
+  claim identical(self, State { ..old self, matches: @matches })
+
   var entry = error.found(@matches.get(id))
   was_rejected = entry.status() is :rejected
   entry.add_appeal(act_of(tx), reason, time_to_reply)
