@@ -51,7 +51,7 @@ To retire a referee, start with `RETIRE_REFEREE` set to their name, in any case.
 
 Other lists come in pages, as `{"items": […], "next": …}`. Pass `next` back as `from`, and set `limit` to as many as 200. A page of very large items can end sooner. A refusal has an `error` code and a `message`. To retry a write safely, send an `Idempotency-Key` header. A repeated `POST /join` gets 409 `taken` even so, and you then log in.
 
-A report gets 409 `already_reported` if the same players, on whichever sides, have a pending, appealed or confirmed match that was played less than 5 minutes before or after it. So does the appeal of a rejected match. Duplicates that are further apart are for the players to reject.
+A report gets 409 `already_reported` if the same players, on whichever sides, have a pending, appealed or confirmed match that was played less than 5 minutes before or after it. Duplicates that are further apart are for the players to reject.
 
 A match lists its `confirmations`, each with `by` and `at`, in the order given. They stay after a rejection or a void. `answered` is the confirmation that made it count, or the rejection.
 
@@ -67,7 +67,9 @@ An appealed match moves no points. From then on it shows `appeal`, with `by`, `a
 - A referee turns it down, by voiding it.
 - A referee upholds it, once everyone in `waiting_for` has objected, or from `reply_by` on. Before that, it gets 409 `too_soon`. The match is then `confirmed`, shows `upheld` and no `answered`, and has a revision whose `cause` is `upheld`.
 
-Data from before appeals opens as it is. Once it has an appeal, the earlier release refuses to start on it.
+The appeal of a rejected match gets 409 `already_reported` only if the same players have a confirmed match, upheld or not, less than 5 minutes from it. So both sides' reports can be open at once, and each is answered and ruled on separately. Only one of them can count: after that, the confirmation or upholding that would make the other count gets 409 `already_reported`, unless a referee voids the first. The other stays open until it's rejected or voided.
+
+Data from earlier releases opens as it is, but back it up if you may want to go back. A release from before appeals refuses to start on data that has one. A release from before rival appeals refuses to start if two rivals were played at the same moment, and otherwise lets both count.
 
 ## Ratings and the ranking
 
@@ -85,6 +87,7 @@ Proved, taking the word of the libraries for storage and sign-in:
 - Only a referee upholds a match, only while it's appealed, and only once everyone whom it's waiting for has objected or its `reply_by` has come.
 - Each confirmation comes from the player whom it names. None comes from the reporter. A second one, or one from a winning reporter's partner, only comes while the match is appealed and waiting for them.
 - A match is appealed at most once, by its reporter, while it's pending or after someone else rejected it. Its other players object at most once each, and only the reporter can then reject it.
+- Making an appeal changes no other match, and nobody's rating.
 - No confirmation, rejection, appeal, objection or ruling is ever altered or removed, and `reply_by` never moves.
 - The `waiting_for` that's worked out for a match names just those who are holding it up, in order. Only pending and appealed matches have one.
 - Everyone in a match has joined as a player.
@@ -97,18 +100,19 @@ The proofs are about calls that return, so they don't show that a request succee
 
 Checked at every write, which is refused if it breaks one:
 - A new match or revision sorts after all the earlier ones. That's what rates matches played at the same moment in the order reported. It isn't proved, and is tested across restarts, crashes and power cuts, with the clock set back.
-- A new match, or a rejected one that's appealed, isn't less than 5 minutes from a pending, appealed or confirmed one of the same players. It isn't proved, and the search for those is only tested.
+- A new match isn't less than 5 minutes from a pending, appealed or confirmed one of the same players. A rejected match isn't appealed, and no match begins to count, that close to a confirmed one, except that some pairs from before the rule on repeats can both count (NOTES.md). None of that is proved, and the search for close matches is only tested.
 - The rules above about players, reports, confirmations, appeals and rulings, and about which matches are in the history.
 - An edit to the history has one revision, with the right match, cause and ratings. Its chains and its count of replays aren't checked then.
 
 Only tested:
 - That the table of points is Elo's formula, for every lead of up to 2,000, that everyone starts at 1500, and that "enough" opponents is 3.
 - That a report is saved as it was sent, and that confirming, rejecting, appealing, objecting, upholding or voiding does just that, to the match that was named.
+- That a match that doesn't count never stops an appeal, even with 800 reported for the same moment.
 - That `reply_by` is `APPEAL_HOURS` after the appeal.
 - That joining never makes someone a referee, and that a retired referee is shut out for good.
 - That a report is refused if it repeats another, is in the future, has an impossible score or is over the daily limit.
 - That a ranking with no `at` is for the present.
 - Finding a player by name, finding their history, their revisions and the matches that are waiting for them, and copying those and the chains into replies.
 - Whom a link follows when several players did as much.
-- That data from before today's rules on confirmations, repeats and appeals opens, with the same ratings, and that its matches can be appealed. test/upgrade.py tries two samples.
+- That data from before today's rules on confirmations, repeats and appeals opens, with the same ratings, and that its matches can be appealed. test/upgrade.py tries three samples.
 - That fair requests succeed, and the JSON of every reply, including with concurrent callers, crashes and a failing disk. src/main.tests compares the simulated server with a plain ladder, and test/season.py compares the built one with a separate full replay. slow/long_history.py does that with 380,000 matches.
