@@ -80,28 +80,35 @@ With 600 players and 100,000 matches, the server took about 300 MB, a ranking un
 ## What's proved, and what's tested
 
 Proved, taking the word of the libraries for storage and sign-in:
-- After any sequence of requests, the history has just the confirmed matches, upheld or not, that aren't void, and the rating that's read from it, for any player and time, is what replaying them from the start in the order played would give.
+- Just the confirmed matches count, including upheld ones and leaving out voided ones. After any sequence of requests, a player's rating at any time is what replaying those matches in the order played would give.
 - A match moves whole points that sum to zero. It costs no winner anything, and changes nobody else's rating. A bigger surprise never earns less.
 - A report comes from one of its players, and is never altered. Only a referee voids it, and it stays void.
-- A pending or appealed match begins to count just when every loser and a winner have agreed and nobody still disputes it, or when a referee upholds it. So it only becomes someone's loss if they agreed, or a referee upheld it after they'd objected or its `reply_by` had come.
+- A pending or appealed match begins to count just when every loser and a winner have agreed and nobody still disputes it, or when a referee upholds it.
+- A match only becomes someone's loss if they agreed, or if a referee upheld it after they'd objected or its `reply_by` had come.
 - Only a referee upholds a match, only while it's appealed, and only once everyone whom it's waiting for has objected or its `reply_by` has come.
 - Each confirmation comes from the player whom it names. None comes from the reporter. A second one, or one from a winning reporter's partner, only comes while the match is appealed and waiting for them.
-- A match is appealed at most once, by its reporter, while it's pending or after someone else rejected it. Its other players object at most once each, and only the reporter can then reject it.
+- A match is appealed at most once, by its reporter, while it's pending or after someone else rejected it. Once it's appealed, its other players can object at most once each, and only the reporter can reject it.
 - Making an appeal changes no other match, and nobody's rating.
 - No confirmation, rejection, appeal, objection or ruling is ever altered or removed, and `reply_by` never moves.
-- The `waiting_for` that's worked out for a match names just those who are holding it up, in order. Only pending and appealed matches have one.
+- A match's `waiting_for` names just those who are holding it up, in order. Only pending and appealed matches have one.
 - Everyone in a match has joined as a player.
 - Slotting a match in or taking it out replays just the later matches to which someone now brings a different rating, once each. It still looks at every later match to find them.
 - No route changes the history without saving one revision, which is never altered. The revision names that match and says whether it was confirmed, upheld or voided. It counts the replayed matches, and lists just the players whose current rating changed, once each, with their ratings before and after.
-- The chain that's worked out for each of those players is unbroken. Each link has its match's real points before and after, and follows the player who did most to change them. That player got the change at the link before, or at the confirmed, upheld or voided match, and kept it all the way.
+- Each of those players' chains is unbroken. Each link has its match's real points before and after, and follows the player who did most to change them. That player got the change at the link before, or at the confirmed, upheld or voided match, and kept it all the way.
 - The reply to `GET /ranking` has each player with enough different opponents in the 60 days up to its time, once, and nobody else. It has their replayed ratings and their counts of opponents, best first, with ties in order of name. Each rank is one more than the number of ranked players with a higher rating. Its time is in the years 1 to 9999.
 
-The proofs are about calls that return, so they don't show that a request succeeds. They start from an empty ladder, and nothing checks saved data again at startup.
+Those proofs share three gaps:
+- They don't show that a request succeeds. For example, the last confirmation is refused if a rival report already counts.
+- They cover what's saved and worked out. Copying that into a reply is only tested, except for the ranking and a player's current rating.
+- They start from an empty ladder, and nothing checks saved data again at startup.
 
 Checked at every write, which is refused if it breaks one:
 - A new match or revision sorts after all the earlier ones. That's what rates matches played at the same moment in the order reported. It isn't proved, and is tested across restarts, crashes and power cuts, with the clock set back.
-- A new match isn't less than 5 minutes from a pending, appealed or confirmed one of the same players. A rejected match isn't appealed, and no match begins to count, that close to a confirmed one, except that some pairs from before the rule on repeats can both count (NOTES.md). None of that is proved, and the search for close matches is only tested.
-- The rules above about players, reports, confirmations, appeals and rulings, and about which matches are in the history.
+- A match that's reported twice counts once. This isn't proved, and finding close matches, which have the same players and are less than 5 minutes apart, is only tested.
+  - A new match isn't close to a pending, appealed or confirmed one.
+  - A rejected match isn't appealed if it's close to a confirmed one.
+  - No match begins to count if it's close to a confirmed one, apart from some pairs that are older than this rule (NOTES.md).
+- The rules above on who may do what to a match, on what's never altered, and on which matches count.
 - An edit to the history has one revision, with the right match, cause and ratings. Its chains and its count of replays aren't checked then.
 
 Only tested:
@@ -112,7 +119,7 @@ Only tested:
 - That joining never makes someone a referee, and that a retired referee is shut out for good.
 - That a report is refused if it repeats another, is in the future, has an impossible score or is over the daily limit.
 - That a ranking with no `at` is for the present.
-- Finding a player by name, finding their history, their revisions and the matches that are waiting for them, and copying those and the chains into replies.
+- Finding a player by name, and finding their history, their revisions and the matches that are waiting for them.
 - Whom a link follows when several players did as much.
 - That data from before today's rules on confirmations, repeats and appeals opens, with the same ratings, and that its matches can be appealed. test/upgrade.py tries three samples.
 - That fair requests succeed, and the JSON of every reply, including with concurrent callers, crashes and a failing disk. src/main.tests compares the simulated server with a plain ladder, and test/season.py compares the built one with a separate full replay. slow/long_history.py does that with 380,000 matches.
