@@ -859,6 +859,72 @@ test "when two rivals are confirmed and upheld at once, only one counts" {
   })
 }
 
+// ## A loser who reports first
+
+fn try_report(by: TestClient, winners: Str, losers: Str, time: Str) -> Reply {
+  by.post("/matches", result(winners, losers, january_4(time)))
+}
+
+test "a loser's appeal doesn't keep the winner's report out, and only one of them counts" {
+  with_server(() => {
+    (ann, bo, referee) = (sign_up("ann"), sign_up("bo"), log_in("ref"))
+    his = report(bo, "bo", "ann", january_4("18:30:00"))
+    appealed = appeal(bo, his)
+    reported = try_report(ann, "ann", "bo", "18:30:00")
+    expect reported.status() == 201
+    hers = reported.text_at("id")
+    expect reported.text_at("status") == "pending" and waiting(get("/matches/{hers}")) == "bo"
+    expect progress(appealed) == "appealed" and get("/matches/{his}").body == appealed.body
+    expect refusal(try_report(ann, "ann", "bo", "18:31:00")) == "409 already_reported"
+
+    start([])
+    for reply in [reject(bo, hers), appeal(ann, hers), object(bo, hers), object(ann, his)] {
+      expect reply.status() == 200
+    }
+
+    expect uphold(referee, hers).status() == 200 and ratings() == [1516, 1484]
+    expect refusal(uphold(referee, his)) == "409 already_reported"
+    expect progress(get("/matches/{his}")) == "appealed" and waiting(get("/matches/{his}")) == "ann"
+  })
+}
+
+// If the clock is set back, her report seems to be older than his appeal, and that mustn't matter.
+test "a report made beside an appeal can't count with it, even if the clock was set back" {
+  step_back = each(0s, 30s, 1h)
+  with_server(() => {
+    (ann, bo) = (sign_up("ann"), sign_up("bo"))
+    his = report(bo, "bo", "ann", january_4("18:30:00"))
+    expect refusal(try_report(ann, "ann", "bo", "18:34:59")) == "409 already_reported"
+    expect appeal(bo, his).status() == 200
+    move_clock(-step_back)
+    reported = try_report(ann, "ann", "bo", "18:34:59")
+    expect reported.status() == 201
+    hers = reported.text_at("id")
+
+    start([])
+    expect confirm(ann, his).status() == 200 and ratings() == [1484, 1516]
+    expect refusal(confirm(bo, hers)) == "409 already_reported"
+    expect void(log_in("ref"), his).status() == 200 and confirm(bo, hers).status() == 200
+    expect ratings() == [1516, 1484]
+  })
+}
+
+test "an appeal of doubles only blocks a report of the same winners, in any order" {
+  with_server(() => {
+    [ann, _, cy, di] = ["ann", "bo", "cy", "di"].map(name => sign_up(name)) else never
+    expect appeal(cy, report(cy, "cy di", "ann bo", january_4("18:30:00"))).status() == 200
+    expect refusal(try_report(di, "di cy", "bo ann", "18:31:00")) == "409 already_reported"
+    reported = try_report(ann, "ann bo", "cy di", "18:31:00")
+    expect reported.status() == 201
+    for loser in [cy, di] {
+      expect confirm(loser, reported.text_at("id")).status() == 200
+    }
+
+    expect ratings() == [1516, 1516, 1484, 1484]
+    expect refusal(try_report(ann, "ann cy", "bo di", "18:33:00")) == "409 already_reported"
+  })
+}
+
 // ## Retiring a referee
 
 fn try_login(name: Str) -> Reply { anonymous().post("/login", credentials(name)) }

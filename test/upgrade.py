@@ -114,6 +114,18 @@ def make_held_off_appeal():
     assert ratings("ann", "bo") == [1516, 1484]
 
 
+def report_beside_saved_appeal():
+    his, _ = call("/matches")["items"]
+    sign_in("/login", "ann")
+    body = {"winners": ["ann"], "losers": ["bo"], "games": [[11, 7]], "played_at": his["played_at"]}
+    hers = call("/matches", body, "ann")
+    assert call(f"/matches/{his['id']}") == his
+
+    assert act("bo", "confirm", hers) == ["confirmed", "bo"]
+    assert refusal("ann", "confirm", his, {}) == "already_reported"
+    assert ratings("ann", "bo") == [1516, 1484]
+
+
 def with_data(archive_name, check):
     with tarfile.open(Path(__file__).with_name(archive_name)) as archive:
         archive.extractall(check.__name__)
@@ -132,3 +144,4 @@ with_data("old_data.tar.gz", check_old_matches)
 with_data("old_data.tar.gz", appeal_old_repeats)
 with_data("data_before_appeals.tar.gz", appeal_saved_matches)
 with_data("data_with_held_off_appeal.tar.gz", make_held_off_appeal)
+with_data("data_with_held_off_appeal.tar.gz", report_beside_saved_appeal)
