@@ -1306,7 +1306,12 @@ fn Entry.is_like(self, played: Played, played_at: Moment) -> Bool {
 }
 
 fn Ladder.has_room_for(self, played: Played, played_at: Moment) -> Bool {
-  @entries.all(entry => entry.is_closed() or not entry.is_like(played, played_at))
+  @entries.all(entry => {
+    has_other_winners = Set.of(entry.played.winners) != Set.of(played.winners)
+    entry.is_closed()
+      or not entry.is_like(played, played_at)
+      or (entry.status == "appealed" and has_other_winners)
+  })
 }
 
 fn Ladder.already_counts(self, played: Played, played_at: Moment) -> Bool {
@@ -1582,6 +1587,44 @@ test "each step of many disputes between rival reports agrees with the plain lad
 
     for cause in ["confirmed", "upheld"] {
       expect ladder.changes["ann"].count(change => change.contains(cause)) >= 5
+    }
+  })
+}
+
+// Each report is appealed at once, so that only appeals could be in the way of the next.
+test "no appeals stop a report that others won, and no two close reports both count" {
+  set_time_limit(120s)
+  with_server(() => {
+    start(["APPEAL_HOURS=0"])
+    (club, referee) = (club_of(names.join(" ")), log_in("ref"))
+    var rng = random.new(1), ladder = Ladder { appeal_hours: 0 }
+    for round in 0..30 {
+      (first, side) = (ladder.entries.size, 1 + round % 2)
+      var order = copy names[..2 * side]
+      for _ in 0..8 {
+        rng.shuffle(edit order)
+        played = Played { winners: order[..side], losers: order[side..] }
+        is_news = ladder.entries[first..].all(
+          entry => entry.played.losers.any(it => played.winners.has(it))
+        )
+        (at, seat) = (ladder.entries.size, rng.below(4))
+        is_in = ladder.report(club, rng.below(5), played, seat)
+        expect is_in or not is_news
+        if is_in and rng.below(4) == 0 { ladder.reject(club, at, (seat + 1) % 4) }
+        if is_in { ladder.appeal(club, at, seat) }
+      }
+
+      for _ in 0..8 {
+        at = first + rng.below(ladder.entries.size - first)
+        if rng.below(2) == 0 { ladder.uphold(referee, at) } else { ladder.confirm_by_all(club, at) }
+      }
+
+      counted =
+        listed("/matches?status=confirmed", "played_at").map(it => time.parse(it) else never)
+      expect counted.size > 0
+      for i in 1..counted.size { expect counted.sorted()[i] - counted.sorted()[i - 1] >= 5m }
+      for entry in ladder.entries[first..] { entry.compare_with_server() }
+      for at in first..ladder.entries.size { ladder.void(referee, at) }
     }
   })
 }
