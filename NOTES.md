@@ -1,7 +1,7 @@
 # Notes
 
 ## Open questions
-- **What should become of a match once its rival counts?** An appeal can now leave two matches of the same players open, less than 5 minutes apart, and the ticket doesn't say what happens if both are confirmed or upheld. Rule 9 says that only one counts. So the confirmation or upholding that would make the second count gets 409 `already_reported`, until a referee voids the first. Nothing closes the second: it stays pending or appealed, with its `waiting_for`, until it's rejected or voided.
+None.
 
 ## Rules that must always hold
 1. My rating is the one I'd have if every confirmed match, upheld or not, were replayed in the order played, however late it was reported.
@@ -18,6 +18,7 @@
 12. Nothing ever counts just because time has passed.
 13. A match that doesn't count never stops me from appealing mine.
 14. An appeal changes no other match, and nobody's rating.
+15. Nobody's appeal stops me from reporting that different players won.
 
 ## Other rules
 - Anyone who can reach the service may join. Nothing checks that they're at the college, or that they have only one account, and a player can't be shut out.

@@ -51,7 +51,7 @@ To retire a referee, start with `RETIRE_REFEREE` set to their name, in any case.
 
 Other lists come in pages, as `{"items": […], "next": …}`. Pass `next` back as `from`, and set `limit` to as many as 200. A page of very large items can end sooner. A refusal has an `error` code and a `message`. To retry a write safely, send an `Idempotency-Key` header. A repeated `POST /join` gets 409 `taken` even so, and you then log in.
 
-A report gets 409 `already_reported` if the same players, on whichever sides, have a pending, appealed or confirmed match that was played less than 5 minutes before or after it. Duplicates that are further apart are for the players to reject.
+A report gets 409 `already_reported` if the same players, on whichever sides, have a pending or confirmed match that was played less than 5 minutes before or after it. An appealed match only blocks it if both name the same winners, in any order. Duplicates that are further apart are for the players to reject.
 
 A match lists its `confirmations`, each with `by` and `at`, in the order given. They stay after a rejection or a void. `answered` is the confirmation that made it count, or the rejection.
 
@@ -67,9 +67,9 @@ An appealed match moves no points. From then on it shows `appeal`, with `by`, `a
 - A referee turns it down, by voiding it.
 - A referee upholds it, once everyone in `waiting_for` has objected, or from `reply_by` on. Before that, it gets 409 `too_soon`. The match is then `confirmed`, shows `upheld` and no `answered`, and has a revision whose `cause` is `upheld`.
 
-The appeal of a rejected match gets 409 `already_reported` only if the same players have a confirmed match, upheld or not, less than 5 minutes from it. So both sides' reports can be open at once, and each is answered and ruled on separately. Only one of them can count: after that, the confirmation or upholding that would make the other count gets 409 `already_reported`, unless a referee voids the first. The other stays open until it's rejected or voided.
+The appeal of a rejected match gets 409 `already_reported` only if the same players have a confirmed match, upheld or not, less than 5 minutes from it. And an appealed match doesn't block a report that other players won. So both sides' reports can be open at once, and each is answered and ruled on separately. Only one of them can count, and it needn't be the first reported. After that, the confirmation or upholding that would make the other count gets 409 `already_reported`, unless a referee voids the first. The other stays open until it's rejected or voided.
 
-Data from earlier releases opens as it is, but back it up if you may want to go back. A release from before appeals refuses to start on data that has one. A release from before rival appeals refuses to start if two rivals were played at the same moment, and otherwise lets both count.
+Data from earlier releases opens as it is, but back it up if you may want to go back. A release from before appeals refuses to start on data that has one. A release from before rival appeals refuses to start if two rivals were played at the same moment, and otherwise lets both count. A release in which every appeal blocked a report refuses to start once a match has been reported beside one.
 
 ## Ratings and the ranking
 
@@ -105,7 +105,7 @@ Those proofs share three gaps:
 Checked at every write, which is refused if it breaks one:
 - A new match or revision sorts after all the earlier ones. That's what rates matches played at the same moment in the order reported. It isn't proved, and is tested across restarts, crashes and power cuts, with the clock set back.
 - A match that's reported twice counts once. This isn't proved, and finding close matches, which have the same players and are less than 5 minutes apart, is only tested.
-  - A new match isn't close to a pending, appealed or confirmed one.
+  - A new match isn't close to a pending or confirmed one, or to an appealed one with the same winners.
   - A rejected match isn't appealed if it's close to a confirmed one.
   - No match begins to count if it's close to a confirmed one, apart from some pairs that are older than this rule (NOTES.md).
 - The rules above on who may do what to a match, on what's never altered, and on which matches count.
@@ -114,7 +114,7 @@ Checked at every write, which is refused if it breaks one:
 Only tested:
 - That the table of points is Elo's formula, for every lead of up to 2,000, that everyone starts at 1500, and that "enough" opponents is 3.
 - That a report is saved as it was sent, and that confirming, rejecting, appealing, objecting, upholding or voiding does just that, to the match that was named.
-- That a match that doesn't count never stops an appeal, even with 800 reported for the same moment.
+- That a match that doesn't count never stops an appeal, and that no appeal stops a report that other players won, even with 800 reported for the same moment.
 - That `reply_by` is `APPEAL_HOURS` after the appeal.
 - That joining never makes someone a referee, and that a retired referee is shut out for good.
 - That a report is refused if it repeats another, is in the future, has an impossible score or is over the daily limit.

@@ -8,10 +8,12 @@
 //   they'd objected or `reply_by` had come. `State.rules` refuses that, whichever route tries.
 // - A player upholds or voids a match, or its report, a confirmation, a rejection, its appeal, an
 //   objection or a ruling is altered or lost. `State.rules` refuses those too.
-// - One match counts twice. `State.rules` refuses a new one if its players already have a pending,
-//   appealed or confirmed match less than 5 minutes from it. If that one is confirmed, it refuses
-//   the appeal of a rejected match too, and lets no other begin to count, unless the pair is
-//   plainly older than the rule.
+// - One match counts twice. `State.rules` refuses a new one if its players already have a match
+//   less than 5 minutes from it that's pending, confirmed, or appealed with the same winners. If
+//   that one is confirmed, it refuses the appeal of a rejected match too, and lets no other begin
+//   to count, unless the pair is plainly older than the rule.
+// - An appeal keeps out a report that other players won. Only appeals with the same winners are
+//   searched, which main.tests compares with a plain ladder.
 // - A match that doesn't count holds off an appeal. Only confirmed ones are searched, which
 //   main.tests compares with a plain ladder.
 // - An appeal changes another match, or a rating. See the claims of `State.add_appeal`.

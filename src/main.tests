@@ -466,14 +466,14 @@ test "a match can't be appealed once it's withdrawn, confirmed or voided" {
   })
 }
 
-test "an appealed match blocks new reports, and can be withdrawn or voided" {
+test "an appealed match blocks a report of the same result, and can be withdrawn or voided" {
   with_server(() => {
     (ann, bo) = (sign_up("ann"), sign_up("bo"))
     hers = report(ann, "ann", "bo", "2027-01-04T18:30:00Z")
     expect reject(bo, hers).status() == 200
     his = report(bo, "bo", "ann", "2027-01-04T18:32:00Z")
     expect reject(ann, his).status() == 200 and appeal(ann, hers).status() == 200
-    expect refusal(bo.post("/matches", result("bo", "ann", "2027-01-04T18:34:00Z")))
+    expect refusal(bo.post("/matches", result("ann", "bo", "2027-01-04T18:34:00Z")))
       == "409 already_reported"
 
     withdrawn = reject(ann, hers)
@@ -501,12 +501,10 @@ test "when two appeals and a report of the same match come at once, both appeals
 
     expect statuses[..2] == [200, 200]
     if statuses[2] != 409 {
-      // The report only gets through if it came first.
+      // The report only gets through if it came before the appeal that it repeats.
       reported_at = time_at(get("/matches?status=pending"), "items.0.reported.at")
       expect statuses[2] == 201
-      for id in [hers, his] {
-        expect reported_at <= time_at(get("/matches/{id}"), "appeal.at")
-      }
+      expect reported_at <= time_at(get("/matches/{his}"), "appeal.at")
     }
   })
 }

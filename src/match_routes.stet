@@ -78,7 +78,7 @@ fn appeal_view(state: State, lodged: Appeal) -> AppealView {
 
 fn view(state: State, id: Str) -> MatchView {
   entry = error.found(state.matches.get(id))
-  matches.Report { lineup, games, played_at, reported } = entry.report
+  matches.Report { lineup, games, played_at, reported, .. } = entry.report
   MatchView {
     id,
     status: entry.status(),

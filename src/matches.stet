@@ -19,7 +19,15 @@ fn is_win(games: [(Score, Score)]) -> Bool {
 // Which player did something, and when.
 pub data Act { by: Text, at: Moment }
 
-pub data Report { lineup: Lineup, games: Games, played_at: Moment, reported: Act }
+pub data Report {
+  lineup: Lineup,
+  games: Games,
+  played_at: Moment,
+  reported: Act,
+  // Whether a close match of the same players was under appeal when this was reported. Their times
+  // can't show that, since a clock can be set back.
+  is_beside_appeal: Bool = false,
+}
 
 pub type Verdict = confirmed | rejected
 pub data Answer { verdict: Verdict, act: Act }

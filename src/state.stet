@@ -21,7 +21,8 @@ pub data MatchIndexes {
   player: store.Index<Text>,
   status: store.Index<Text>,
   reporter: store.Index<(Text, Moment)>,
-  meeting: store.Index<(Text, Text, Moment)>,  // everyone who played, the status, and when
+  meeting: store.Index<(Text, Text, Moment)>,   // everyone who played, the status, and when
+  appealed: store.Index<(Text, Text, Moment)>,  // the winners, the losers, and when
   waiting_for: store.Index<Text>,
 }
 
@@ -33,13 +34,17 @@ pub MatchIndexes is store.Indexes<Text, Match> {
     @status.add(entry.status().name)
     for player in entry.waiting_for() else [] { @waiting_for.add(player) }
     if entry.status() is :pending | :appealed | :confirmed {
-      @meeting.add((players_key(lineup), entry.status().name, played_at))
+      @meeting.add((key_of(lineup.players()), entry.status().name, played_at))
+    }
+
+    if entry.status() is :appealed {
+      @appealed.add((key_of(lineup.winners), key_of(lineup.losers), played_at))
     }
   }
 }
 
-// The same for the same players, on whichever sides.
-fn players_key(lineup: Lineup) -> Text { lineup.players().sorted().join(" ") }
+// The same for the same players, in any order.
+fn key_of(players: [Text]) -> Text { players.sorted().join(" ") }
 
 pub type Cause = confirmed | voided | upheld
 
@@ -98,16 +103,32 @@ type Meetings = store.Iter<Text, Match, store.InMemory, store.ByIndex<(Text, Tex
 // The matches with that status that the same players played at about the same time. Rejected and
 // voided ones aren't indexed.
 fn State.matches_like(self, report: Report, status: Status) -> Meetings {
-  (key, gap) = (players_key(report.lineup), 1m * min_gap_minutes)
+  (key, gap) = (key_of(report.lineup.players()), 1m * min_gap_minutes)
   @matches
     .all_by(it => it.meeting)
     .after((key, status.name, report.played_at - gap))
     .before((key, status.name, report.played_at + gap))
 }
 
-// Counts those that may yet count or already do.
-fn State.count_matches_like(self, report: Report) -> Int {
-  [Status.pending, :appealed, :confirmed].sum(status => @matches_like(report, status).count())
+// The appealed ones among them that have the same winners.
+fn State.appeals_like(self, report: Report) -> Meetings {
+  (winners, losers) = (key_of(report.lineup.winners), key_of(report.lineup.losers))
+  gap = 1m * min_gap_minutes
+  @matches
+    .all_by(it => it.appealed)
+    .after((winners, losers, report.played_at - gap))
+    .before((winners, losers, report.played_at + gap))
+}
+
+// Counts the matches that a new report would repeat. An appeal for other winners isn't one, since
+// the players who dispute it can't reject it to make room for their own report.
+fn State.count_repeats(self, report: Report) -> Int {
+  [Status.pending, :confirmed].sum(status => @matches_like(report, status).count())
+    + @appeals_like(report).count()
+}
+
+fn State.has_appeal_near(self, report: Report) -> Bool {
+  @matches_like(report, :appealed).count() > 0
 }
 
 fn already_reported() -> error.Error {
@@ -118,11 +139,15 @@ fn already_reported() -> error.Error {
 }
 
 // Of two close matches, only one may count, unless both are older than that rule. They must be if
-// the first to be reported was never rejected, since it would otherwise have blocked the second.
+// the first to be reported was never rejected and the second wasn't reported beside an appeal,
+// since the first would otherwise have blocked the second.
 fn State.refuse_second_count(self, id: Str, entry: Match) {
   for (other_id, other) in @matches_like(entry.report, :confirmed).to_list() {
     first = if id < other_id { entry } else { other }
-    if first.appeal?.rejected is not none { fail already_reported() }
+    second = if id < other_id { other } else { entry }
+    if first.appeal?.rejected is not none or second.report.is_beside_appeal {
+      fail already_reported()
+    }
   }
 }
 
@@ -136,7 +161,7 @@ pub fn State.add_report(
   games: Games,
   played_at: Moment,
 ) -> Text {
-  entry = Match(Report { lineup, games, played_at, reported: act_of(tx) })
+  var entry = Match(Report { lineup, games, played_at, reported: act_of(tx) })
   own_reports = @matches.all_by(it => it.reporter).under(tx.user_id)
   if own_reports.after((tx.user_id, tx.now - 24h)).count() >= max_daily_reports {
     fail error.new(
@@ -146,7 +171,8 @@ pub fn State.add_report(
     )
   }
 
-  if @count_matches_like(entry.report) > 0 { fail already_reported() }
+  if @count_repeats(entry.report) > 0 { fail already_reported() }
+  entry.report.is_beside_appeal = @has_appeal_near(entry.report)
   id = tx.new_id()
   @matches.insert(id, entry)
   id
@@ -259,7 +285,8 @@ pub State is saved_state.Stored {
 
     // Only new and revived matches are tested, since closer pairs used to be allowed.
     none_repeat = after.matches.all_changes(before.matches, (id, was, now) => match (was, now) {
-      (none, some(new)) => after.count_matches_like(new.report) <= 1
+      (none, some(new)) => after.count_repeats(new.report) <= 1
+        and new.report.is_beside_appeal == after.has_appeal_near(new.report)
       (some(earlier), some(entry)) if earlier.status() is :rejected => entry.status() is :rejected
         or after.matches_like(entry.report, :confirmed).keys().all(other => other == id)
       _ => true
@@ -271,7 +298,8 @@ pub State is saved_state.Stored {
       entry = now else return true
       if was?.status() == :confirmed or entry.status() is not :confirmed { return true }
       after.matches_like(entry.report, :confirmed).to_list().all(((other_id, other)) => {
-        not excludes(id, entry, other_id) and not excludes(other_id, other, id)
+        not (id < other_id and are_rivals(entry, other))
+          and not (other_id < id and are_rivals(other, entry))
       })
     })
 
@@ -396,10 +424,10 @@ pub State is saved_state.Stored {
   }
 }
 
-// A match that was rejected may have had a rival reported meanwhile. Any other close pair is older
-// than the rule against repeats.
-fn excludes(id: Str, entry: Match, other_id: Str) -> Bool {
-  id < other_id and entry.appeal is some(appeal) and appeal.rejected is not none
+// A match may have had a rival reported while it was rejected or appealed. Any other close pair is
+// older than the rule against repeats.
+fn are_rivals(first: Match, second: Match) -> Bool {
+  second.report.is_beside_appeal or (first.appeal is some(appeal) and appeal.rejected is not none)
 }
 
 // A rejection that's appealed has to move to the appeal. Any other answer is final.

@@ -179,16 +179,20 @@ def pile_up_appeals():
     for name in players:
         sign_in("/join", name)
     pile = []
-    for _ in range(200):
-        for name in players:
-            rest = [other for other in players if other != name]
-            body = {"winners": [name, rest[0]], "losers": rest[1:], "games": LONGEST_GAMES}
-            body["played_at"] = (NOW - 3 * SEASON).isoformat()
-            match_id = call("/matches", body, name)["id"]
-            call(f"/matches/{match_id}/reject", {}, rest[1])
-            pile.append((match_id, name, rest[1:]))
+    body = {"games": LONGEST_GAMES, "played_at": (NOW - 3 * SEASON).isoformat()}
+    for name in (players * 200)[:-1]:
+        rest = [other for other in players if other != name]
+        sides = {"winners": [name, rest[0]], "losers": rest[1:]}
+        match_id = call("/matches", body | sides, name)["id"]
+        call(f"/matches/{match_id}/reject", {}, rest[1])
+        pile.append((match_id, name, rest[1:]))
     for match_id, name, _ in pile:
         call(f"/matches/{match_id}/appeal", LONGEST_REASON, name)
+
+    # Every appeal so far has Ann as a winner, so none of them blocks Di's last report.
+    last = call("/matches", body | {"winners": ["cy", "di"], "losers": ["ann", "bo"]}, "di")
+    call(f"/matches/{last['id']}/reject", {}, "ann")
+    call(f"/matches/{last['id']}/appeal", LONGEST_REASON, "di")
 
     for match_id, _, losers in pile[:2]:
         for name in losers:
