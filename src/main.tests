@@ -926,6 +926,7 @@ test "an appeal of doubles only blocks a report of the same winners, in any orde
 // ## Retiring a referee
 
 fn try_login(name: Str) -> Reply { anonymous().post("/login", credentials(name)) }
+fn try_join(name: Str) -> Reply { anonymous().post("/join", credentials(name)) }
 
 test "a retired referee stays out, and their voids stand" {
   with_server(() => {
@@ -1020,6 +1021,29 @@ test "whatever fails, a server that's told to retire a referee never serves them
     power_loss()
     start(["RETIRE_REFEREE="])
     expect void(referee, id).status() == 401 and listed("/matches", "status") == ["pending"]
+  })
+}
+
+// ## Names
+
+test "a name with ß or a ligature is the same in capitals" {
+  first_referee = ["REFEREE_NAME=Strauß", "REFEREE_PASSWORD=a long password"]
+  scenarios.run(main, settings: first_referee, () => {
+    expect try_login("STRAUSS").status() == 200 and try_login("STRAUSS").text_at("name") == "Strauß"
+    expect refusal(try_join("strauss")) == "409 taken"
+    (club, referee) = (club_of("Weiß ﬁn"), log_in("Strauß"))
+    expect try_login("WEISS").text_at("name") == "Weiß" and try_login("FIN").text_at("name") == "ﬁn"
+    id = play(club, "Weiß", "ﬁn", january_4("18:30:00"))
+
+    since = checkpoint()
+    start(["RETIRE_REFEREE=STRAUSS", "REFEREE_NAME=WEISS", "REFEREE_PASSWORD=another password"])
+    expect since.was_logged("WARNING") and not since.was_logged("RETIRE_REFEREE")
+    login = `{"name":"WEISS","password":"another password"}`
+    expect anonymous().post("/login", login).status() == 401
+    expect void(referee, id).status() == 401 and get("/players/WEISS").int_at("rating") == 1516
+    for name in ["Strauß", "STRAUSS"] {
+      expect refusal(try_login(name)) == "403 shut_out" and refusal(try_join(name)) == "409 taken"
+    }
   })
 }
 

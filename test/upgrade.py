@@ -17,6 +17,10 @@ pending, bo rejected the second, and he confirmed the third.
 
 data_with_held_off_appeal.tar.gz was saved when any open match blocked an appeal. Ann reported
 beating bo at 18:30, and he rejected it. He reported beating her at the same moment, and appealed.
+
+data_with_clashing_names.tar.gz was saved when accounts took ß and ss for different letters. It has
+the players STRAUSS and Weiß, and the referees Strauß, WEISS, Großfuß and GROSSFUSS, in that order.
+Each one's password is "the password of" and their name.
 """
 import os
 import sys
@@ -126,10 +130,35 @@ def report_beside_saved_appeal():
     assert ratings("ann", "bo") == [1516, 1484]
 
 
-def with_data(archive_name, check):
+def log_in_as(spelling, name, refused=None):
+    """Logs in with the password of the account that has exactly that name."""
+    reply = call("/login", {"name": spelling, "password": f"the password of {name}"}, None, refused)
+    return reply["error" if refused else "name"]
+
+
+def use_clashing_names():
+    for name in ["Strauß", "STRAUSS", "Weiß", "WEISS", "Großfuß", "GROSSFUSS"]:
+        assert log_in_as(name, name) == log_in_as(name.lower(), name) == name
+    assert log_in_as("strauß", "STRAUSS", 401) == log_in_as("weiss", "Weiß", 401) == "bad_password"
+    assert log_in_as("Grossfuß", "Großfuß") == "Großfuß"
+
+
+def retire_beside_player():
+    assert log_in_as("strauß", "Strauß", 403) == "shut_out"
+    assert log_in_as("strauss", "STRAUSS") == "STRAUSS" and log_in_as("weiss", "WEISS") == "WEISS"
+
+
+def retire_two_referees():
+    for name in ["Großfuß", "GROSSFUSS"]:
+        assert log_in_as(name, name, 403) == "shut_out"
+    assert log_in_as("Strauß", "Strauß") == "Strauß"
+
+
+def with_data(archive_name, check, retiring=""):
     with tarfile.open(Path(__file__).with_name(archive_name)) as archive:
         archive.extractall(check.__name__)
     os.environ["DATA"] = f"{check.__name__}/data"
+    os.environ["RETIRE_REFEREE"] = retiring
     server = start()
     try:
         check()
@@ -145,3 +174,6 @@ with_data("old_data.tar.gz", appeal_old_repeats)
 with_data("data_before_appeals.tar.gz", appeal_saved_matches)
 with_data("data_with_held_off_appeal.tar.gz", make_held_off_appeal)
 with_data("data_with_held_off_appeal.tar.gz", report_beside_saved_appeal)
+with_data("data_with_clashing_names.tar.gz", use_clashing_names)
+with_data("data_with_clashing_names.tar.gz", retire_beside_player, retiring="STRAUSS")
+with_data("data_with_clashing_names.tar.gz", retire_two_referees, retiring="großfuß")
