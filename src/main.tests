@@ -3,6 +3,7 @@ import json
 import random
 import tasks
 import time
+import unicode
 import server/access_test { Customer }
 import server/request_search
 import server/scenarios {
@@ -955,6 +956,8 @@ const spellings: List<(Text, Text)> = [
   ("Kim@college.example", "kim@COLLEGE.example"),
   ("Zoé", "ZOÉ"),
   ("ann", "Ann"),
+  ("Strauß", "STRAUSS"),
+  ("FIN", "ﬁn"),
 ]
 
 type Person = Int where 0 <= it < spellings.size
@@ -971,8 +974,15 @@ table Standing | login: Int | void: Int {
 
 test "whatever a start names, just the retired referees are shut out" (restarts: Restarts) {
   with_server(() => {
-    var standings: List<Standing> = [:referee, :nobody, :nobody, :player]
-    var clients: List<TestClient> = [log_in("ref"), anonymous(), anonymous(), sign_up("ann")]
+    var standings: List<Standing> = [:referee, :nobody, :nobody, :player, :nobody, :nobody]
+    var clients: List<TestClient> = [
+      log_in("ref"),
+      anonymous(),
+      anonymous(),
+      sign_up("ann"),
+      anonymous(),
+      anonymous(),
+    ]
     for restart in restarts {
       interrupt(restart.after)
       since = checkpoint()
@@ -1043,6 +1053,50 @@ test "a name with ß or a ligature is the same in capitals" {
     expect void(referee, id).status() == 401 and get("/players/WEISS").int_at("rating") == 1516
     for name in ["Strauß", "STRAUSS"] {
       expect refusal(try_login(name)) == "403 shut_out" and refusal(try_join(name)) == "409 taken"
+    }
+  })
+}
+
+// Pairs of spellings: every letter that has several capitals, and some that differ in other ways.
+fn awkward_spellings() -> List<(Text, Text)> {
+  var pairs: List<(Text, Text)> = [("ẞ", "ss"), ("ς", "Σ"), ("İ", "i\u{307}"), ("é", "E\u{301}")]
+  for code in 0..0x10000 {
+    letter = "{Char.of(u32(code)) else continue}"
+    if unicode.upper(letter).char_count() > 1 { pairs.push((letter, unicode.upper(letter))) }
+  }
+
+  pairs
+}
+
+test "spellings that find the same player are one name everywhere" {
+  set_time_limit(120s)
+  is_swapped = each(false, true)
+  with_server(() => {
+    for number, pair in awkward_spellings() {
+      (saved, typed) = if is_swapped { (pair.1, pair.0) } else { pair }
+      (player, as_player) = ("p{number}{saved}", "P{number}{typed}")
+      (referee, as_referee) = ("r{number}{saved}", "R{number}{typed}")
+      name = try_join(player).text_at("name")
+      for spelling in [as_player, "\u{a0}{as_player} "] {
+        expect get("/players/{spelling.percent_encode()}").text_at("name") == name
+        expect try_login(spelling).text_at("name") == name
+      }
+
+      start(["REFEREE_NAME={referee}", "RETIRE_REFEREE={as_player}"])
+      id = try_login(referee).text_at("id")
+      expect try_login(as_referee).text_at("id") == id
+      for spelling in [as_player, as_referee] { expect refusal(try_join(spelling)) == "409 taken" }
+
+      since = checkpoint()
+      start(["REFEREE_NAME={as_player}", "RETIRE_REFEREE={as_referee}"])
+      expect since.was_logged("WARNING") and not since.was_logged("RETIRE_REFEREE")
+      expect try_login(as_player).text_at("name") == name
+
+      start(["REFEREE_NAME={as_referee}", "RETIRE_REFEREE="])
+      for spelling in [referee, as_referee] {
+        expect refusal(try_login(spelling)) == "403 shut_out"
+        expect refusal(try_join(spelling)) == "409 taken"
+      }
     }
   })
 }
