@@ -19,6 +19,7 @@ None.
 13. A match that doesn't count never stops me from appealing mine.
 14. An appeal changes no other match, and nobody's rating.
 15. Nobody's appeal stops me from reporting that different players won.
+16. A name means the same account in any case, wherever I give it, unless several accounts were saved with it before this rule.
 
 ## Other rules
 - Anyone who can reach the service may join. Nothing checks that they're at the college, or that they have only one account, and a player can't be shut out.
@@ -46,7 +47,8 @@ None.
 - A revision records what happened at the time, and later ones don't rewrite it. It lists those whose current rating changed, and not someone whose rating only differed for a while in the past.
 - If a change reached someone by several paths, their chain shows one: each link follows the player who did most to change that match's points. If several did as much, it's the first of them in the report, with winners before losers.
 - A player can report 200 matches in any 24 hours.
-- Names ignore case. An account can't be renamed or deleted, and a password can't be changed or reset.
+- If several saved accounts have one name, a spelling that reached none of them before logs in as the player, or else as the first referee to be added. `REFEREE_NAME` adds nobody with that name.
+- An account can't be renamed or deleted, and a password can't be changed or reset.
 - If `REFEREE_NAME` and `RETIRE_REFEREE` give the same new name, that referee is added and retired at once.
 - The last referee can be retired too. Nobody can then void or uphold a match until another is added.
 - If a retirement can't be saved, the server doesn't start.

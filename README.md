@@ -7,7 +7,7 @@ An HTTP service that keeps Elo ratings for a table tennis ladder. Players report
     stet build
     REFEREE_NAME=ref REFEREE_PASSWORD='choose a long one' tmp/main
 
-It listens on `HOST` and `PORT` (127.0.0.1:8080), and keeps its data in the folder `DATA` (data/). The referee's account is made the first time that its name is given, so start with another name to add another referee. If a player already has that name, the server logs a warning and adds nobody. `APPEAL_HOURS` (72) is how long players have to reply to an appeal. It's a whole number from 0 to 720, or else the server doesn't start.
+It listens on `HOST` and `PORT` (127.0.0.1:8080), and keeps its data in the folder `DATA` (data/). The referee's account is made the first time that its name is given, so start with another name to add another referee. If a player or a retired referee already has that name, the server logs a warning and adds nobody. `APPEAL_HOURS` (72) is how long players have to reply to an appeal. It's a whole number from 0 to 720, or else the server doesn't start.
 
 In a second shell, Ann reports a win and Bo confirms it:
 
@@ -28,6 +28,8 @@ Then the referee voids it, and Ann asks why her rating changed:
     curl -s $api/players/ann/revisions
 
 To retire a referee, start with `RETIRE_REFEREE` set to their name, in any case. Before any request is served, their tokens stop working, and logging in gets 403 `shut_out`. That lasts through later starts, even if `REFEREE_NAME` names them, and the name stays taken. Their rulings stand. The same start may add a new referee. If the name is a player's or nobody's, the server logs a warning, changes nothing and starts.
+
+Names ignore case, wherever they're given, so `Strauß` is `STRAUSS` and `ﬁn` is `FIN`. Data from earlier releases may have several accounts with one such name. Each still logs in by the spellings that it always did, and `RETIRE_REFEREE` retires every referee among them, but never a player.
 
 ## Routes
 
@@ -117,6 +119,7 @@ Only tested:
 - That a match that doesn't count never stops an appeal, and that no appeal stops a report that other players won, even with 800 reported for the same moment.
 - That `reply_by` is `APPEAL_HOURS` after the appeal.
 - That joining never makes someone a referee, and that a retired referee is shut out for good.
+- That a name is the same in any case, in joining, logging in and both settings, and that accounts which were saved with one name keep working.
 - That a report is refused if it repeats another, is in the future, has an impossible score or is over the daily limit.
 - That a ranking with no `at` is for the present.
 - Finding a player by name, and finding their history, their revisions and the matches that are waiting for them.

@@ -10,3 +10,5 @@ limits src/main.stet
   // A retired referee stays shut out, and their name stays taken.
   nobody may use members.enable, members.remove_account, members.delete_account
   nobody may use members.set_name, members.change_name
+  // The referees are listed once, at startup.
+  nobody may use members.set_role

@@ -19,6 +19,8 @@
 // - An appeal changes another match, or a rating. See the claims of `State.add_appeal`.
 // - A retired referee changes something. Their account is disabled before any request is served,
 //   and package.stet lets no code enable it or free its name.
+// - Another spelling of a name misses its account, or gets a new one. accounts.stet looks up each
+//   name that it's given, and main.tests tries every letter whose capitals are awkward.
 // - Someone is ranked twice, out of place or with too few recent opponents, or is left out with
 //   enough. See the claims in ranking.stet and ranking_routes.stet.
 // - Matches played at the same moment are rated out of the order reported. Their ids order them,
@@ -75,21 +77,23 @@ fn serve(limits: http.Config) {
   // One change saves every match that it replayed, however many there are.
   store_options = saved_state.Options { max_change_bytes: system.no_limit }
   with saved_state.Store = database.open(store_options), settings.Given = settings.give(appeals) {
-    members.add_admin_from_env("REFEREE_NAME", "REFEREE_PASSWORD", database, state.referee_role)
+    accounts.add_referee()
 
     // This comes second, so that a name that's in both settings ends up retired. If it can't be
     // saved, the server doesn't start.
-    if retiring is some(name) { accounts.retire_referee(name) }
-    cores.each(config.core_count(port), _ => {
-      http.serve(
-        host,
-        port,
-        http_config,
-        sign_in,
-        http.coded_errors,
-        add_routes,
-        store: database.upkeep(),
-      )
-    })
+    if retiring is some(name) { accounts.retire_referees(name) }
+    with settings.Given = settings.give(accounts.Referees.load()) {
+      cores.each(config.core_count(port), _ => {
+        http.serve(
+          host,
+          port,
+          http_config,
+          sign_in,
+          http.coded_errors,
+          add_routes,
+          store: database.upkeep(),
+        )
+      })
+    }
   }
 }

@@ -79,9 +79,11 @@ pub State is store.Tables
 
 pub const database = saved_state.Database<State>.new()
 
+pub fn name_is_taken() -> error.Error { error.conflict("That name is taken.", code: "taken") }
+
 pub fn State.add_player(edit self, id: Str, name: Str) {
   player = Player { name }
-  if @players.has_conflict(id, player) { fail error.conflict("That name is taken.", code: "taken") }
+  if @players.has_conflict(id, player) { fail name_is_taken() }
   @players.insert(id, player)
 }
 

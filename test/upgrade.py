@@ -138,7 +138,8 @@ def log_in_as(spelling, name, refused=None):
 
 def use_clashing_names():
     for name in ["Strauß", "STRAUSS", "Weiß", "WEISS", "Großfuß", "GROSSFUSS"]:
-        assert log_in_as(name, name) == log_in_as(name.lower(), name) == name
+        for spelling in [name, name.lower(), f" {name} ", name.replace("ß", "ẞ")]:
+            assert log_in_as(spelling, name) == name
     assert log_in_as("strauß", "STRAUSS", 401) == log_in_as("weiss", "Weiß", 401) == "bad_password"
     assert log_in_as("Grossfuß", "Großfuß") == "Großfuß"
 
