@@ -323,6 +323,30 @@ test "the same players can't have two matches less than 5 minutes apart" {
   })
 }
 
+test "a confirmation or a rejection with anything in its body is refused" {
+  with_server(() => {
+    (ann, bo) = (sign_up("ann"), sign_up("bo"))
+    id = report(ann, "ann", "bo", january_4("18:30:00"))
+    (to_confirm, to_reject) = ("/matches/{id}/confirm", "/matches/{id}/reject")
+    expect refusal(bo.post(to_confirm, `{"winners": ["bo"], "losers": ["ann"]}`))
+      == "400 unknown_name"
+    for body in ["junk", "[]"] {
+      expect refusal(bo.post(to_confirm, body)) == "400 bad_request"
+    }
+
+    expect refusal(bo.post(to_reject, `{"reason": "never played"}`)) == "400 unknown_name"
+    expect anonymous().post(to_reject, `{"reason": "never played"}`).status() == 401
+    expect progress(get("/matches/{id}")) == "pending" and ratings() == [1500, 1500]
+    expect bo.post(to_confirm, "\{\}").status() == 200 and ratings() == [1516, 1484]
+
+    [first, second] =
+      ["19:00:00", "20:00:00"].map(time => report(ann, "ann", "bo", january_4(time))) else never
+    expect progress(bo.call_with_bytes("POST", "/matches/{first}/confirm", [])) == "confirmed bo"
+    as_json = bo.with_header("content-type", "application/json")
+    expect progress(as_json.call_with_bytes("POST", "/matches/{second}/reject", [])) == "rejected"
+  })
+}
+
 // ## Who is holding it up
 
 // The names in a match's `waiting_for`, with spaces between them.
