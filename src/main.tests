@@ -8,7 +8,7 @@ import server/access_test { Customer }
 import server/request_search
 import server/scenarios {
   Reply, TestClient, anonymous, as_user, checkpoint, day, kill, move_clock, power_loss, run_command,
-  send_sigterm, start, wait,
+  send_sigterm, served_routes, start, wait,
 }
 import ./plain_elo { Draw, Played, names, rating_in, ratings_after }
 
@@ -1796,6 +1796,39 @@ test "someone who has logged out can't write" {
     expect confirm(bo, id).status() == 401 and reject(bo, id).status() == 401
     expect void(referee, id).status() == 401 and appeal(bo, id).status() == 401
     expect object(bo, id).status() == 401 and uphold(referee, id).status() == 401
+  })
+}
+
+// A referee may call every route. The body is checked before the match is, so it doesn't matter
+// that they didn't play, or that there's no such match.
+test "no write to a match ignores part of its body" (word: Text, body_type: scenarios.BodyType) {
+  refusals: List<(Text, Text)> = [
+    (json.object().put("x{word}", word).finish(), "unknown_name"),
+    (json.object().put("reason", "why").put("x{word}", [1]).finish(), "unknown_name"),
+    (`{"note":null}`, "unknown_name"),
+    (json.quote(word), "bad_request"),
+    ("\{\}x{word}", "bad_request"),
+    ("reason={word.percent_encode()}", "bad_request"),
+    ("null", "bad_request"),
+    (" ", "bad_request"),
+  ]
+
+  with_server(() => {
+    (ann, _, referee) = (sign_up("ann"), sign_up("bo"), log_in("ref"))
+    id = report(ann, "ann", "bo", february(1))
+    before = get("/matches").body
+    writes = served_routes().filter(route => route.0 != "GET" and route.1.starts_with("/matches"))
+    expect writes.size >= 7
+    sender = referee.with_header("content-type", body_type.content_type)
+    for (method, pattern) in writes {
+      for path in scenarios.fill_in_path(pattern, [id, "0"]) {
+        for (body, code) in refusals {
+          expect refusal(sender.call_with_bytes(method, path, body)) == "400 {code}"
+        }
+      }
+    }
+
+    expect get("/matches").body == before
   })
 }
 
