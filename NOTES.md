@@ -20,6 +20,7 @@ None.
 14. An appeal changes no other match, and nobody's rating.
 15. Nobody's appeal stops me from reporting that different players won.
 16. A name means the same account in any case, wherever I give it, unless several accounts were saved with it before this rule.
+17. A confirmation or rejection never succeeds while ignoring something that I sent in its body.
 
 ## Other rules
 - Anyone who can reach the service may join. Nothing checks that they're at the college, or that they have only one account, and a player can't be shut out.
@@ -33,6 +34,7 @@ None.
 - To correct a match, reject or void it and report it again. That makes a new match, which needs its own confirmations.
 - A match has 1 to 99 games, of 0 to 999 points a side. No game is drawn, and the winners win most of them. Games needn't be to 11, and the margin doesn't affect the points.
 - In doubles, a partner doesn't count as an opponent. One winner's word is enough unless the other disputes it, so the other can gain points without agreeing.
+- A confirmation's or rejection's body is read as JSON whatever its `Content-Type`, and one that's only spaces gets 400 `bad_request`.
 - Confirming a pending match twice gets 409 `already_answered`. Once it's confirmed, rejected or voided, the code names that status instead. Whoever may not confirm it gets 403 either way. That includes a winning reporter's partner, whenever `waiting_for` doesn't name them.
 - A match can be appealed once, however long ago it was reported or rejected. Appeals don't count toward the daily limit on reports.
 - A rejection isn't an objection, so whoever rejected a match still has until `reply_by` to give a reason.

@@ -55,6 +55,8 @@ Other lists come in pages, as `{"items": […], "next": …}`. Pass `next` back 
 
 A report gets 409 `already_reported` if the same players, on whichever sides, have a pending or confirmed match that was played less than 5 minutes before or after it. An appealed match only blocks it if both name the same winners, in any order. Duplicates that are further apart are for the players to reject.
 
+A confirmation or a rejection takes no body, or just `{}`. A field gets 400 `unknown_name`, and anything but a JSON object gets 400 `bad_request`, before the match is looked at.
+
 A match lists its `confirmations`, each with `by` and `at`, in the order given. They stay after a rejection or a void. `answered` is the confirmation that made it count, or the rejection.
 
 A `chain` is the later matches that carried a change to someone, in the order played. If Ann's late win lowers Bo, so that Bo's next win takes a point more from Cy, then Cy's chain has that match, with `"carried_by": "bo"`, `"points_before": 16` and `"points_after": 17`. It's empty if the change came straight from the confirmed, upheld or voided match.
@@ -120,6 +122,7 @@ Only tested:
 - That `reply_by` is `APPEAL_HOURS` after the appeal.
 - That joining never makes someone a referee, and that a retired referee is shut out for good.
 - That a name is the same in any case, in joining, logging in and both settings, and that accounts which were saved with one name keep working.
+- That no write to a match ignores part of its body.
 - That a report is refused if it repeats another, is in the future, has an impossible score or is over the daily limit.
 - That a ranking with no `at` is for the present.
 - Finding a player by name, and finding their history, their revisions and the matches that are waiting for them.

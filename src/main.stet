@@ -17,6 +17,8 @@
 // - A match that doesn't count holds off an appeal. Only confirmed ones are searched, which
 //   main.tests compares with a plain ladder.
 // - An appeal changes another match, or a rating. See the claims of `State.add_appeal`.
+// - A confirmation or a rejection succeeds while ignoring its body. Each refuses any but an empty
+//   one, and main.tests sends stray fields to every route that writes to a match.
 // - A retired referee changes something. Their account is disabled before any request is served,
 //   and package.stet lets no code enable it or free its name.
 // - Another spelling of a name misses its account, or gets a new one. accounts.stet looks up each

@@ -162,11 +162,32 @@ fn player_ids(state: State, field: Str, names: [Text]) -> List<Text> {
   )
 }
 
-fn confirm(caller: SignedIn<Text>, request: Request, id: Str) -> Response {
+data NoFields is Json {}
+
+// A confirmation or a rejection takes nothing, so its body has to be empty or an empty object.
+fn check_empty(body: http.Body, as_json: http.Later<NoFields>) {
+  if not body.bytes.is_empty() { _ = as_json.read() }
+}
+
+fn confirm(
+  caller: SignedIn<Text>,
+  request: Request,
+  id: Str,
+  body: http.Body,
+  as_json: http.Later<NoFields>,
+) -> Response {
+  check_empty(body, as_json)
   give_verdict(caller, request, id, :confirmed)
 }
 
-fn reject(caller: SignedIn<Text>, request: Request, id: Str) -> Response {
+fn reject(
+  caller: SignedIn<Text>,
+  request: Request,
+  id: Str,
+  body: http.Body,
+  as_json: http.Later<NoFields>,
+) -> Response {
+  check_empty(body, as_json)
   give_verdict(caller, request, id, :rejected)
 }
 
