@@ -1776,12 +1776,19 @@ test "every route works on a history that's too long for an ordinary request to 
     expect_ranking_after([Played { winners: ["gus"], losers: ["ann"] }] + season)
     expect get("/matches/{disputed}/revisions").int_at("items.0.replayed") > 1400
 
-    for path in [
-      "/matches", "/matches?player=ann&status=pending", "/matches?waiting_for=ann", "/players",
+    // No read may need more memory as the history grows, or a core to itself.
+    paths = [
+      "/ranking", "/ranking", "/ranking", "/ranking", "/matches",
+      "/matches?player=ann&status=pending", "/matches?waiting_for=ann", "/players",
       "/players/ann/history", "/players/ann/revisions",
-    ] {
-      expect get(path).status() == 200
-    }
+    ]
+    referee = log_in("ref")
+    statuses = tasks.map_index(paths.size + 1, i => {
+      if paths.get(i) is some(path) { get(path).status() } else { void(referee, disputed).status() }
+    })
+
+    expect statuses == List.filled(paths.size + 1, 200)
+    expect_ranking_after(season)
   })
 }
 

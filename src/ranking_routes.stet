@@ -1,6 +1,5 @@
 // The ranking, now or at another time.
 import json { Json }
-import system
 import unicode
 import server/http { Anyone, Request }
 import server/verbs { Verbs }
@@ -8,10 +7,7 @@ import ./dates
 import ./ranking { Standing, min_opponents, opponent_count, window_days }
 import ./state { database, State }
 
-pub fn add_routes(edit router: http.Router<Text>) {
-  // A ranking holds every match in its window. The process's own memory limit still applies.
-  router.with(http.Options { memory: system.no_limit }, group => group.read("GET /ranking", show))
-}
+pub fn add_routes(edit router: http.Router<Text>) { router.read("GET /ranking", show) }
 
 data RankingQuery is http.Query { at: Moment? }
 
