@@ -11,7 +11,7 @@ None.
 5. I'm in the ranking exactly when I've met enough different opponents recently.
 6. When a late or voided match changes my rating, I can see which one it was, and the matches that carried the change to me.
 7. Matches played at the same moment are rated in the order reported, whichever was confirmed first, even if the server restarted or its clock was set back in between.
-8. A long history doesn't stop a match from being confirmed, upheld or voided, or a ranking from being read, within the time and memory that README.md gives.
+8. A long history doesn't stop a match from being confirmed, upheld or voided, or a ranking from being read, even at the same time, within the time, memory and number of readers that README.md gives.
 9. A match that both sides report counts once, if their times are less than 5 minutes apart, unless both were saved before this rule.
 10. A retired referee never changes anything again.
 11. No confirmation, rejection, appeal, objection or ruling ever disappears from its match, or is altered.

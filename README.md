@@ -79,7 +79,11 @@ Data from earlier releases opens as it is, but back it up if you may want to go 
 
 Everyone starts at 1500. Each winner gains, and each loser loses, 32 / (1 + 10^(lead / 400)) points, to the nearest whole one, where the lead is the winners' average rating less the losers'. The ranking has those who met at least 3 different opponents in the 60 days up to its time.
 
-With 600 players and 100,000 matches, the server took about 300 MB, a ranking under 0.1 s, and voiding the very first match about 0.5 s. That time grows with the history, to 5 to 7 s at 380,000 matches, and is the same for confirming or upholding such a match. Reads go on meanwhile, but other writes wait. Such a replay has to finish within 30 s, and needs a memory limit (`STET_MEMORY`, or else the machine's) of about four times what the server takes at startup. Otherwise it fails, and the match stays as it was.
+With 600 players and 100,000 matches, the server took about 300 MB, a ranking under 0.1 s, and voiding the very first match about 0.5 s. That time grows with the history, to 3 to 7 s at 380,000 matches, and is the same for confirming or upholding such a match. Reads go on meanwhile, more slowly, but other writes wait. A replay or a ranking has to finish within 30 s.
+
+Set the memory limit (`STET_MEMORY`, or else the machine's) to **four times** what the server takes at startup. That allows for such a replay while **four clients** each read the ranking over and over. With too little, the replay fails, and the match stays as it was.
+
+That was measured on four cores, with 2,000 players and 380,000 doubles, all in the last 60 days. The server started in about 595 MB, and was given 2,380 MB. A ranking took 0.7 s alone, and up to 7 s with four readers and one void after another. Sixteen readers needed five times the memory, and waited up to 20 s.
 
 ## What's proved, and what's tested
 
@@ -128,4 +132,4 @@ Only tested:
 - Finding a player by name, and finding their history, their revisions and the matches that are waiting for them.
 - Whom a link follows when several players did as much.
 - That data from before today's rules on confirmations, repeats and appeals opens, with the same ratings, and that its matches can be appealed. test/upgrade.py tries three samples.
-- That fair requests succeed, and the JSON of every reply, including with concurrent callers, crashes and a failing disk. src/main.tests compares the simulated server with a plain ladder, and test/season.py compares the built one with a separate full replay. slow/long_history.py does that with 380,000 matches.
+- That fair requests succeed, and the JSON of every reply, including with concurrent callers, crashes and a failing disk. src/main.tests compares the simulated server with a plain ladder, and test/season.py compares the built one with a separate full replay. slow/long_history.py does that with 380,000 matches, and four readers under the memory limit above.

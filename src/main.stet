@@ -32,7 +32,8 @@
 //   and so are the chains, by the claims in tracing.stet.
 // - An edit replays a match that it didn't affect. See the claims of `History.insert` and `remove`.
 // - A confirmation, a ruling or a ranking is refused because the history is long. Those routes have
-//   higher limits than the rest, which main.tests and slow/long_history.py try.
+//   higher limits than the rest, and a ranking holds one match at a time, which leaves the memory
+//   for a replay. main.tests and slow/long_history.py try them together.
 
 import cores
 import settings

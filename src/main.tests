@@ -1776,7 +1776,7 @@ test "every route works on a history that's too long for an ordinary request to 
     expect_ranking_after([Played { winners: ["gus"], losers: ["ann"] }] + season)
     expect get("/matches/{disputed}/revisions").int_at("items.0.replayed") > 1400
 
-    // No read may need more memory as the history grows, or a core to itself.
+    // No read may need more memory as the history grows, or get in the way of a replay.
     paths = [
       "/ranking", "/ranking", "/ranking", "/ranking", "/matches",
       "/matches?player=ann&status=pending", "/matches?waiting_for=ann", "/players",

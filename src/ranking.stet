@@ -2,6 +2,7 @@
 part proofs/ranking
 
 import ./elo { Lineup, Rated }
+import ./opponents { Opponents, each_is_counted_once }
 import ./history { History, Slot, rating_is_from_latest_match }
 
 pub const min_opponents = 3
@@ -17,22 +18,6 @@ pub fn slot_after(time: Moment) -> Slot {
   }
 
   (time + 1us, "")
-}
-
-// The matches in the window that ends at `at`, in the order played.
-fn recent_matches(history: History, at: Moment) -> List<(Slot, Rated)> {
-  claim every (slot, rated) in result { is_recent(slot, at) and history.rows.row(slot) == rated }
-  claim every slot: Slot {
-    if is_recent(slot, at) and history.lineup_at(slot) is not none {
-      result.any(row => row.0 == slot)
-    }
-  }
-
-  claim every j in 0..result.size {
-    every i in 0..j { result[i].0 < result[j].0 }
-  }
-
-  history.rows.all().from(slot_after(at - 24h * window_days)).before(slot_after(at)).to_list()
 }
 
 spec fn is_recent(slot: Slot, at: Moment) -> Bool {
@@ -58,83 +43,128 @@ pub proof fn the_window_is_sixty_days(slot: Slot, at: Moment) {
   claim is_recent(slot, at) == (at - 24h * 60 < slot.0 <= at)
 }
 
-type Opponents = Map<Text, Set<Text>>
-
-spec fn has_met(opponents: Opponents, player: Str, other: Str) -> Bool {
-  opponents.get(player) is some(met) and met.has(other)
-}
-
 spec fn are_opposed(lineup: Lineup, player: Str, other: Str) -> Bool {
   Lineup { winners, losers } = lineup
   (winners.has(player) and losers.has(other)) or (losers.has(player) and winners.has(other))
 }
 
-fn opponents_in(matches: [(Slot, Rated)]) -> Opponents {
-  claim every player: Text {
-    every other: Text {
-      has_met(result, player, other) == matches.any(row => are_opposed(row.1.lineup, player, other))
-    }
-  }
-
-  var opponents = Opponents()
-  for (_, rated) in matches {
-    add_opponents(edit opponents, rated.lineup.winners, rated.lineup.losers)
-    add_opponents(edit opponents, rated.lineup.losers, rated.lineup.winners)
-  }
-
-  opponents
+spec fn meet_at(history: History, slot: Slot, player: Str, other: Str) -> Bool {
+  history.lineup_at(slot) is some(lineup) and are_opposed(lineup, player, other)
 }
 
-fn add_opponents(edit opponents: Opponents, side: [Text], other_side: [Text]) {
+// What some matches say of their players: whom each met, and their rating after the last.
+data Tally { opponents: Opponents = Opponents(), ratings: Map<Text, Int> = Map() }
+
+fn Tally.add(edit self, rated: Rated) {
   claim every player: Text {
     every other: Text {
-      has_met(opponents, player, other)
-        == (has_met(old opponents, player, other) or (side.has(player) and other_side.has(other)))
+      @opponents.has_met(player, other)
+        == ((old @opponents).has_met(player, other) or are_opposed(rated.lineup, player, other))
     }
   }
 
-  for done, member in side {
+  claim every player: Text {
+    @ratings.get(player)
+      == if rated.lineup.has(player) {
+        some(rated.brought(player) + rated.gain(player))
+      } else {
+        (old @ratings).get(player)
+      }
+  }
+
+  @opponents.add(rated.lineup.winners, rated.lineup.losers)
+  @opponents.add(rated.lineup.losers, rated.lineup.winners)
+  players = rated.lineup.players()
+  for seat, player in players {
+    invariant every other: Text {
+      @ratings.get(other)
+        == if players[..seat].has(other) {
+          some(rated.brought(other) + rated.gain(other))
+        } else {
+          (old @ratings).get(other)
+        }
+    }
+
+    @ratings[player] = rated.after(player)
+  }
+}
+
+// Goes through the window that ends at `at`. It holds one match at a time, since there may be
+// hundreds of thousands, and a replay may need the memory meanwhile.
+fn tally_window(history: History, at: Moment) -> Tally {
+  claim every player: Text {
+    every other: Text {
+      result.opponents.has_met(player, other) == any slot: Slot {
+        is_recent(slot, at) and meet_at(history, slot, player, other)
+      }
+    }
+  }
+
+  claim if history.is_sound() {
+    every player, rating in result.ratings { rating == history.true_rating(player, slot_after(at)) }
+  }
+
+  var tally = Tally {}
+  spec var done: Slot? = none
+  for row in history.rows.all().from(slot_after(at - 24h * window_days)).before(slot_after(at)) {
     invariant every player: Text {
       every other: Text {
-        has_met(opponents, player, other)
-          == (has_met(old opponents, player, other)
-            or (side[..done].has(player) and other_side.has(other)))
+        tally.opponents.has_met(player, other) == any slot: Slot {
+          is_recent(slot, at)
+            and not _rest.rows_left().has(slot)
+            and meet_at(history, slot, player, other)
+        }
       }
     }
 
-    opponents.get_or_insert(member, Set()).extend(other_side)
-  }
-}
-
-// Where each player's last match is in the list.
-fn last_positions(matches: [(Slot, Rated)]) -> Map<Text, Size> {
-  claim every player, last in result { last < matches.size and matches[last].1.lineup.has(player) }
-  claim every i, row in matches {
-    every player: Text {
-      if row.1.lineup.has(player) { result.get(player) is some(last) and i <= last }
+    invariant every slot: Slot {
+      _rest.rows_left().has(slot)
+        == (is_recent(slot, at)
+          and history.rows.row(slot) is not none
+          and (done is none or (done is some(last) and last < slot)))
     }
-  }
 
-  var positions = Map<Text, Size>()
-  for done, (_, rated) in matches {
-    invariant every i in 0..done {
-      every player: Text {
-        if matches[i].1.lineup.has(player) { positions.get(player) is some(last) and i <= last }
+    invariant if done is some(last) { is_recent(last, at) } else { tally.ratings.is_empty() }
+
+    // A player's rating is already right unless they have a match still to come.
+    invariant if history.is_sound() {
+      every player, rating in tally.ratings {
+        if history.is_idle(player, done, slot_after(at)) {
+          rating == history.true_rating(player, slot_after(at))
+        }
       }
     }
 
-    spec earlier = positions
-    players = rated.lineup.players()
-    for seat, player in players {
-      invariant every other: Text {
-        positions.get(other) == if players[..seat].has(other) { done } else { earlier.get(other) }
-      }
-
-      positions[player] = done
+    spec previous = done
+    spec here = row.key()
+    rated = row.value()
+    prove history.rows.row(here) == rated and is_recent(here, at)
+    prove every slot: Slot {
+      if previous is some(last) and last < slot < here { history.rows.row(slot) is none }
     }
+
+    prove every player: Text {
+      if previous is not none
+          and not rated.lineup.has(player)
+          and history.is_idle(player, here, slot_after(at)) {
+        history.is_idle(player, previous, slot_after(at))
+      }
+    }
+
+    proof last_match_gives_the_rating(history, here, slot_after(at))
+    tally.add(rated)
+    spec done = here
   }
 
-  positions
+  prove every slot: Slot {
+    if done is some(last) and last < slot < slot_after(at) { history.rows.row(slot) is none }
+  }
+
+  prove every player: Text {
+    if done is not none { history.is_idle(player, done, slot_after(at)) }
+  }
+
+  tally
 }
 
 // Those of `players` who qualify, best first. Any who tie stay in the order that they were given.
@@ -169,8 +199,7 @@ pub fn standings(history: History, players: [Text], at: Moment) -> List<Standing
     }
   }
 
-  recent = recent_matches(history, at)
-  (opponents, positions) = (opponents_in(recent), last_positions(recent))
+  tally = tally_window(history, at)
   var found = List<Standing>()
   for done, player in players {
     invariant if players.all_distinct(each => each) {
@@ -180,13 +209,10 @@ pub fn standings(history: History, players: [Text], at: Moment) -> List<Standing
       }
     }
 
-    proof opponents_are_counted(history, at, recent, opponents, player)
-    others = opponents.get(player) else continue
-    if others.size < min_opponents { continue }
-
-    last = recent[positions[player]]
-    proof rating_is_from_latest_match(history, player, last.0, slot_after(at))
-    found.push(Standing { player, rating: last.1.after(player), opponents: others.size })
+    proof opponents_are_counted(history, at, tally.opponents, player)
+    opponents = tally.opponents.count(player)
+    if opponents < min_opponents { continue }
+    found.push(Standing { player, rating: tally.ratings[player], opponents })
   }
 
   found.sort_by(standing => -standing.rating)

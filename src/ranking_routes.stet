@@ -7,7 +7,11 @@ import ./dates
 import ./ranking { Standing, min_opponents, opponent_count, window_days }
 import ./state { database, State }
 
-pub fn add_routes(edit router: http.Router<Text>) { router.read("GET /ranking", show) }
+pub fn add_routes(edit router: http.Router<Text>) {
+  // A ranking goes through every match in its window, in turns with other requests. With the usual
+  // limit, a long one would be stopped whenever its core was busy, as with a replay.
+  router.with(http.Options { cpu: 30s }, group => group.read("GET /ranking", show))
+}
 
 data RankingQuery is http.Query { at: Moment? }
 
