@@ -39,19 +39,10 @@ pub fn Opponents.add(edit self, side: [Text], other_side: [Text]) {
     }
   }
 
-  for done, opponent in other_side {
-    invariant every player: Text {
-      every other: Text {
-        @has_met(player, other)
-          == ((old self).has_met(player, other)
-            or (side.has(player) and other_side[..done].has(other)))
-      }
-    }
-
+  for opponent in other_side {
     spec earlier = self
     number = @number_of(opponent)
     for seat, member in side {
-      invariant @numbered.position(opponent) == Int(number)
       invariant every player: Text {
         every other: Text {
           @has_met(player, other)
@@ -107,10 +98,7 @@ pub proof fn each_is_counted_once(opponents: Opponents, player: Text, met: SpecS
 
   if opponents.met.get(player) is some(numbers) {
     ids = numbers.map(number => opponents.numbered.keys()[number])
-    prove ids.all_distinct(id => id)
     prove every other: Text { ids.has(other) == opponents.has_met(player, other) }
     prove met == SpecSet.of(ids)
-  } else {
-    prove met == SpecSet<Text>()
   }
 }

@@ -2,8 +2,8 @@
 part proofs/ranking
 
 import ./elo { Lineup, Rated }
-import ./opponents { Opponents, each_is_counted_once }
 import ./history { History, Slot, rating_is_from_latest_match }
+import ./opponents { Opponents, each_is_counted_once }
 
 pub const min_opponents = 3
 pub const window_days = 60
@@ -107,6 +107,11 @@ fn tally_window(history: History, at: Moment) -> Tally {
   var tally = Tally {}
   spec var done: Slot? = none
   for row in history.rows.all().from(slot_after(at - 24h * window_days)).before(slot_after(at)) {
+    invariant if done is some(last) { is_recent(last, at) } else { tally.ratings.is_empty() }
+    invariant every slot: Slot {
+      _rest.rows_left().has(slot) == (is_recent(slot, at) and is_to_come(history, slot, done))
+    }
+
     invariant every player: Text {
       every other: Text {
         tally.opponents.has_met(player, other) == any slot: Slot {
@@ -117,15 +122,6 @@ fn tally_window(history: History, at: Moment) -> Tally {
       }
     }
 
-    invariant every slot: Slot {
-      _rest.rows_left().has(slot)
-        == (is_recent(slot, at)
-          and history.rows.row(slot) is not none
-          and (done is none or (done is some(last) and last < slot)))
-    }
-
-    invariant if done is some(last) { is_recent(last, at) } else { tally.ratings.is_empty() }
-
     // A player's rating is already right unless they have a match still to come.
     invariant if history.is_sound() {
       every player, rating in tally.ratings {
@@ -135,35 +131,13 @@ fn tally_window(history: History, at: Moment) -> Tally {
       }
     }
 
-    spec previous = done
-    spec here = row.key()
-    rated = row.value()
-    prove history.rows.row(here) == rated and is_recent(here, at)
-    prove every slot: Slot {
-      if previous is some(last) and last < slot < here { history.rows.row(slot) is none }
-    }
-
-    prove every player: Text {
-      if previous is not none
-          and not rated.lineup.has(player)
-          and history.is_idle(player, here, slot_after(at)) {
-        history.is_idle(player, previous, slot_after(at))
-      }
-    }
-
-    proof last_match_gives_the_rating(history, here, slot_after(at))
-    tally.add(rated)
-    spec done = here
+    proof last_match_gives_the_rating(history, row.key(), slot_after(at))
+    proof others_stay_idle(history, done, row.key(), slot_after(at))
+    tally.add(row.value())
+    spec done = row.key()
   }
 
-  prove every slot: Slot {
-    if done is some(last) and last < slot < slot_after(at) { history.rows.row(slot) is none }
-  }
-
-  prove every player: Text {
-    if done is not none { history.is_idle(player, done, slot_after(at)) }
-  }
-
+  proof all_end_idle(history, done, slot_after(at))
   tally
 }
 

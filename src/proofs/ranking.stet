@@ -1,4 +1,4 @@
-// Why the opponents that `standings` collects are each recent opponent, once.
+// Why one walk through the window counts each recent opponent once, and ends on the right ratings.
 part of ranking
 
 proof fn opponents_are_counted(history: History, at: Moment, met: Opponents, player: Text) {
@@ -20,26 +20,47 @@ proof fn opponents_are_counted(history: History, at: Moment, met: Opponents, pla
   each_is_counted_once(met, player, others)
 }
 
-proof fn last_match_gives_the_rating(history: History, slot: Slot, end: Slot) {
-  claim if history.is_sound() and slot < end and history.rows.row(slot) is some(rated) {
-    every player: Text {
-      if rated.lineup.has(player) and history.is_idle(player, slot, end) {
-        history.true_rating(player, end) == rated.brought(player) + rated.gain(player)
-      }
-    }
-  }
+// Whether there's a match at `slot`, which a walk that has got as far as `done` has yet to reach.
+spec fn is_to_come(history: History, slot: Slot, done: Slot?) -> Bool {
+  history.rows.row(slot) is not none and if done is some(last) { last < slot } else { true }
+}
 
-  prove every player: Text {
+proof fn last_match_gives_the_rating(history: History, slot: Slot, end: Slot) {
+  require slot < end
+  claim every player: Text {
     if history.is_sound()
-        and slot < end
         and history.rows.row(slot) is some(rated)
         and rated.lineup.has(player)
         and history.is_idle(player, slot, end) {
       history.true_rating(player, end) == rated.brought(player) + rated.gain(player)
     }
   } by {
-    if slot < end and history.plays_at(player, slot) and history.is_idle(player, slot, end) {
+    if history.plays_at(player, slot) and history.is_idle(player, slot, end) {
       rating_is_from_latest_match(history, player, slot, end)
     }
+  }
+}
+
+proof fn others_stay_idle(history: History, done: Slot?, next: Slot, end: Slot) {
+  require every slot: Slot {
+    if done is not none and is_to_come(history, slot, done) { next <= slot }
+  }
+
+  claim every player: Text {
+    if done is not none
+        and not history.plays_at(player, next)
+        and history.is_idle(player, next, end) {
+      history.is_idle(player, done, end)
+    }
+  }
+}
+
+proof fn all_end_idle(history: History, done: Slot?, end: Slot) {
+  require every slot: Slot {
+    if done is not none and is_to_come(history, slot, done) { end <= slot }
+  }
+
+  claim every player: Text {
+    if done is not none { history.is_idle(player, done, end) }
   }
 }
