@@ -1,7 +1,7 @@
 #!/usr/bin/env python3
 """Edits the oldest matches of a history that's too long to replay within the server library's usual
 limits on a request's CPU time, its memory and the size of a change, and ranks all of its matches at
-once. It does both together too, within the memory that README.md gives. It takes 10 to 20 minutes,
+once. It does both together too, within the memory that README.md gives. It takes 8 to 20 minutes,
 and needs Linux. From the project's top, run:
 
     stet build && PROGRAM=tmp/main PORT=8091 slow/long_history.py
