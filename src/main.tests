@@ -11,6 +11,12 @@ import server/scenarios {
   send_sigterm, served_routes, start, wait,
 }
 import ./plain_elo { Draw, Played, names, rating_in, ratings_after }
+import ./scenes/helpers {
+  Club, Interruption, appeal, club_of, confirm, february, get, interrupt, item_paths, january_4,
+  listed, log_in, numbers, object, play, progress, ratings, refusal, reject, report, report_body,
+  revision_count, sign_up, time_at, time_to_reply, try_join, try_login, try_report, uphold, void,
+  waiting,
+}
 
 with scenarios
 
@@ -18,37 +24,12 @@ const referee_settings: [Str] = ["REFEREE_NAME=ref", "REFEREE_PASSWORD=a long pa
 
 fn with_server(scenario: fn()) { scenarios.run(main, settings: referee_settings, scenario) }
 
-fn credentials(name: Str) -> Text {
-  json.object().put("name", name).put("password", "a long password").finish()
-}
-
-fn sign_up(name: Str) -> TestClient {
-  as_user(name).with_login(anonymous().post("/join", credentials(name)))
-}
-
-fn log_in(name: Str) -> TestClient {
-  as_user(name).with_login(anonymous().post("/login", credentials(name)))
-}
-
-fn get(path: Str) -> Reply { anonymous().get(path) }
-
-// One field from each item of a list.
-fn listed(path: Str, field: Str) -> List<Text> {
-  reply = get(path)
-  List.filled_by(reply.int_at("items.size"), i => reply.text_at("items.{i}.{field}"))
-}
-
-fn numbers(path: Str, field: Str) -> List<Int> {
-  reply = get(path)
-  List.filled_by(reply.int_at("items.size"), i => reply.int_at("items.{i}.{field}"))
-}
-
 // ## Players
 
 test "players are listed by name, a page at a time, and survive a crash" {
   with_server(() => {
     for name in ["cy", "ann", "Bo"] { _ = sign_up(name) }
-    expect anonymous().post("/join", credentials("ANN")).status() == 409
+    expect try_join("ANN").status() == 409
 
     kill()
     start([])
@@ -60,24 +41,6 @@ test "players are listed by name, a page at a time, and survive a crash" {
 }
 
 // ## Reporting
-
-// Scenes start on 1 March 2027.
-fn february(date: Int) -> Text { "2027-02-{date.zero_pad(2)}T12:00:00Z" }
-
-// Each side is its names, with a space between them.
-fn result(winners: Str, losers: Str, played_at: Str) -> Text {
-  json.object()
-    .put("winners", winners.words().list())
-    .put("losers", losers.words().list())
-    .put("games", [[11, 7]])
-    .put("played_at", played_at)
-    .finish()
-}
-
-// Returns the new match's id.
-fn report(by: TestClient, winners: Str, losers: Str, played_at: Str) -> Text {
-  by.post("/matches", result(winners, losers, played_at)).text_at("id")
-}
 
 test "anyone can read a reported match, and list a player's" {
   with_server(() => {
@@ -98,20 +61,20 @@ test "anyone can read a reported match, and list a player's" {
 test "a report that can't be right is refused" {
   with_server(() => {
     (ann, _, cy) = (sign_up("ann"), sign_up("bo"), sign_up("cy"))
-    fair = result("ann", "bo", february(1))
+    fair = report_body("ann", "bo", february(1))
     expect cy.post("/matches", fair).status() == 403
     expect anonymous().post("/matches", fair).status() == 401
     for losers in ["", "ANN", "zed", "bo cy", "z".repeat(60_000)] {
-      expect ann.post("/matches", result("ann", losers, february(1))).status() == 400
+      expect try_report(ann, "ann", losers, february(1)).status() == 400
     }
 
     for games in ["[]", "[[7,11]]", "[[11,7],[7,11]]", "[[11,7],[9,9]]", "[[11,-1]]", "[[11]]"] {
       expect ann.post("/matches", fair.replace("[[11,7]]", games)).status() == 400
     }
 
-    expect ann.post("/matches", result("ann", "bo", "2027-03-01T10:00:00Z")).status() == 400
+    expect try_report(ann, "ann", "bo", "2027-03-01T10:00:00Z").status() == 400
     for date in ["0000-01-01T00:00:00+23:59", "0000-01-01T00:00:00Z", "0001-01-01T00:00:00+23:59"] {
-      expect ann.post("/matches", result("ann", "bo", date)).status() == 400
+      expect try_report(ann, "ann", "bo", date).status() == 400
     }
 
     expect listed("/matches", "id").is_empty()
@@ -122,7 +85,7 @@ test "when both sides report the same match at once, it's entered once" {
   other_time = each("2027-02-01T17:30:00+05:30", "2027-02-01T12:01:00Z")
   with_server(() => {
     clients = [sign_up("ann"), sign_up("bo")]
-    bodies = [result("ann", "bo", february(1)), result("bo", "ann", other_time)]
+    bodies = [report_body("ann", "bo", february(1)), report_body("bo", "ann", other_time)]
     statuses = simulate(
       only: [],
       () => tasks.map_index(2, i => clients[i].post("/matches", bodies[i]).status()),
@@ -132,24 +95,6 @@ test "when both sides report the same match at once, it's entered once" {
 }
 
 // ## Confirming
-
-fn confirm(by: TestClient, id: Str) -> Reply { by.post("/matches/{id}/confirm", "") }
-fn reject(by: TestClient, id: Str) -> Reply { by.post("/matches/{id}/reject", "") }
-
-// Everyone's rating, in the order of their names.
-fn ratings() -> List<Int> { numbers("/players", "rating") }
-
-fn refusal(reply: Reply) -> Text { "{reply.status()} {reply.text_at("error")}" }
-
-// The status of the match in a reply, and then who has confirmed it.
-fn progress(reply: Reply) -> Text {
-  expect reply.status() == 200
-  confirmers =
-    List.filled_by(reply.int_at("confirmations.size"), i => reply.text_at("confirmations.{i}.by"))
-  ([reply.text_at("status")] + confirmers).join(" ")
-}
-
-fn revision_count(id: Str) -> Int { get("/matches/{id}/revisions").int_at("items.size") }
 
 test "a winner's report counts once both losers confirm it" {
   with_server(() => {
@@ -295,7 +240,7 @@ test "a match that each side reports a minute apart counts once" {
   with_server(() => {
     (cy, di) = (sign_up("cy"), sign_up("di"))
     _ = report(cy, "cy", "di", "2027-01-04T18:30:00Z")
-    _ = di.post("/matches", result("cy", "di", "2027-01-04T18:31:00Z"))
+    _ = try_report(di, "cy", "di", "2027-01-04T18:31:00Z")
     for id in listed("/matches", "id") {
       for player in [cy, di] { _ = confirm(player, id) }
     }
@@ -310,16 +255,16 @@ test "the same players can't have two matches less than 5 minutes apart" {
     first = report(cy, "cy", "di", "2027-01-04T18:30:00Z")
     for time in ["18:31:00", "18:25:01", "18:34:59", "18:25:00.000001", "18:34:59.999999"] {
       for (winner, loser) in [("cy", "di"), ("di", "cy")] {
-        repeat = di.post("/matches", result(winner, loser, "2027-01-04T{time}Z"))
+        repeat = try_report(di, winner, loser, "2027-01-04T{time}Z")
         expect refusal(repeat) == "409 already_reported"
       }
     }
 
-    expect di.post("/matches", result("di", "cy", "2027-01-04T18:25:00Z")).status() == 201
-    expect cy.post("/matches", result("cy", "ann", "2027-01-04T18:31:00Z")).status() == 201
+    expect try_report(di, "di", "cy", "2027-01-04T18:25:00Z").status() == 201
+    expect try_report(cy, "cy", "ann", "2027-01-04T18:31:00Z").status() == 201
     expect reject(di, first).status() == 200
-    expect di.post("/matches", result("di", "cy", "2027-01-04T18:31:00Z")).status() == 201
-    expect di.post("/matches", result("di", "cy", "2027-01-04T18:36:00Z")).status() == 201
+    expect try_report(di, "di", "cy", "2027-01-04T18:31:00Z").status() == 201
+    expect try_report(di, "di", "cy", "2027-01-04T18:36:00Z").status() == 201
   })
 }
 
@@ -348,13 +293,6 @@ test "a confirmation or a rejection with anything in its body is refused" {
 }
 
 // ## Who is holding it up
-
-// The names in a match's `waiting_for`, with spaces between them.
-fn waiting(reply: Reply) -> Text? {
-  expect reply.status() == 200
-  if not reply.contains(`"waiting_for"`) { return none }
-  List.filled_by(reply.int_at("waiting_for.size"), i => reply.text_at("waiting_for.{i}")).join(" ")
-}
 
 test "a pending match shows who it's waiting for, in the report's order" {
   with_server(() => {
@@ -395,10 +333,6 @@ test "the matches that are waiting for a player can be listed, with the other fi
 
 // ## Ruling
 
-fn void(by: TestClient, id: Str) -> Reply {
-  by.post("/matches/{id}/void", `{"reason":"a friendly"}`)
-}
-
 test "a referee voids a match, and later ones are rated as if it was never played" {
   with_server(() => {
     (ann, bo, referee) = (sign_up("ann"), sign_up("bo"), log_in("ref"))
@@ -436,23 +370,13 @@ test "a match that's confirmed and voided at once doesn't count" {
 test "a referee can't play, report or confirm" {
   with_server(() => {
     (ann, _, referee) = (sign_up("ann"), sign_up("bo"), log_in("ref"))
-    expect referee.post("/matches", result("ref", "ann", february(1))).status() == 400
-    expect referee.post("/matches", result("bo", "ann", february(1))).status() == 403
+    expect try_report(referee, "ref", "ann", february(1)).status() == 400
+    expect try_report(referee, "bo", "ann", february(1)).status() == 403
     expect confirm(referee, report(ann, "ann", "bo", february(1))).status() == 403
   })
 }
 
 // ## Appealing
-
-fn appeal(by: TestClient, id: Str) -> Reply {
-  by.post("/matches/{id}/appeal", `{"reason":"we did play"}`)
-}
-
-fn time_at(reply: Reply, field: Str) -> Moment { time.parse(reply.text_at(field)) else never }
-
-fn time_to_reply(reply: Reply) -> Duration {
-  time_at(reply, "appeal.reply_by") - time_at(reply, "appeal.at")
-}
 
 test "the reporter appeals a rejected match, and the rejection moves to the appeal" {
   with_server(() => {
@@ -498,8 +422,7 @@ test "an appealed match blocks a report of the same result, and can be withdrawn
     expect reject(bo, hers).status() == 200
     his = report(bo, "bo", "ann", "2027-01-04T18:32:00Z")
     expect reject(ann, his).status() == 200 and appeal(ann, hers).status() == 200
-    expect refusal(bo.post("/matches", result("ann", "bo", "2027-01-04T18:34:00Z")))
-      == "409 already_reported"
+    expect refusal(try_report(bo, "ann", "bo", "2027-01-04T18:34:00Z")) == "409 already_reported"
 
     withdrawn = reject(ann, hers)
     expect progress(withdrawn) == "rejected" and withdrawn.text_at("answered.by") == "ann"
@@ -521,7 +444,7 @@ test "when two appeals and a report of the same match come at once, both appeals
     statuses = simulate(only: [], () => tasks.map_index(3, i => match i {
       0 => appeal(ann, hers).status()
       1 => appeal(bo, his).status()
-      else => bo.post("/matches", result("bo", "ann", "2027-01-04T18:34:00Z")).status()
+      else => try_report(bo, "bo", "ann", "2027-01-04T18:34:00Z").status()
     }))
 
     expect statuses[..2] == [200, 200]
@@ -555,10 +478,6 @@ test "APPEAL_HOURS is a whole number from 0 to 720, and only applies to later ap
 }
 
 // ## Replying to an appeal
-
-fn object(by: TestClient, id: Str) -> Reply {
-  by.post("/matches/{id}/object", `{"reason":"we never played"}`)
-}
 
 test "only the reporter appeals, and only the other players object, once each" {
   with_server(() => {
@@ -634,10 +553,6 @@ test "an objection takes back a confirmation, even if the clock was set back" {
 
 // ## Upholding
 
-fn uphold(by: TestClient, id: Str) -> Reply {
-  by.post("/matches/{id}/uphold", `{"reason":"I saw it"}`)
-}
-
 test "a referee upholds an appeal once the loser has objected, and can still void it" {
   with_server(() => {
     (ann, bo, referee) = (sign_up("ann"), sign_up("bo"), log_in("ref"))
@@ -680,8 +595,8 @@ test "an upheld match is slotted into history, and traced like any other" {
 
     path = "/players/cy/revisions?limit=1"
     expect listed(path, "cause") == ["upheld"] and numbers(path, "chain.size") == [1]
-    expect rows_of(path, "chain.0.match_id chain.0.carried_by") == ["{later} bo"]
-    expect rows_of(path, "chain.0.points_before chain.0.points_after") == ["16 17"]
+    expect listed(path, "chain.0.match_id chain.0.carried_by") == ["{later} bo"]
+    expect listed(path, "chain.0.points_before chain.0.points_after") == ["16 17"]
   })
 }
 
@@ -738,8 +653,6 @@ test "when an appeal is upheld, confirmed and withdrawn at once, only one of tho
 
 // ## Rival reports
 
-fn january_4(time: Str) -> Text { "2027-01-04T{time}Z" }
-
 // Ann reports that she beat Bo at 18:30, and he rejects it. Returns both of them, and the match.
 fn rejected_win() -> (TestClient, TestClient, Text) {
   (ann, bo) = (sign_up("ann"), sign_up("bo"))
@@ -758,8 +671,7 @@ test "a pending report doesn't hold off an appeal, and can be appealed in its tu
     expect appealed.text_at("appeal.rejected.by") == "bo" and time_to_reply(appealed) == 72h
     expect progress(pending) == "pending" and waiting(pending) == "ann"
     expect get("/matches/{his}").body == pending.body and ratings() == [1500, 1500]
-    expect refusal(ann.post("/matches", result("ann", "bo", january_4("18:34:00"))))
-      == "409 already_reported"
+    expect refusal(try_report(ann, "ann", "bo", january_4("18:34:00"))) == "409 already_reported"
 
     expect reject(ann, his).status() == 200 and appeal(bo, his).status() == 200
     expect reject(bo, his).status() == 200 and refusal(appeal(bo, his)) == "409 already_rejected"
@@ -884,21 +796,17 @@ test "when two rivals are confirmed and upheld at once, only one counts" {
 
 // ## A loser who reports first
 
-fn try_report(by: TestClient, winners: Str, losers: Str, time: Str) -> Reply {
-  by.post("/matches", result(winners, losers, january_4(time)))
-}
-
 test "a loser's appeal doesn't keep the winner's report out, and only one of them counts" {
   with_server(() => {
     (ann, bo, referee) = (sign_up("ann"), sign_up("bo"), log_in("ref"))
     his = report(bo, "bo", "ann", january_4("18:30:00"))
     appealed = appeal(bo, his)
-    reported = try_report(ann, "ann", "bo", "18:30:00")
+    reported = try_report(ann, "ann", "bo", january_4("18:30:00"))
     expect reported.status() == 201
     hers = reported.text_at("id")
     expect reported.text_at("status") == "pending" and waiting(get("/matches/{hers}")) == "bo"
     expect progress(appealed) == "appealed" and get("/matches/{his}").body == appealed.body
-    expect refusal(try_report(ann, "ann", "bo", "18:31:00")) == "409 already_reported"
+    expect refusal(try_report(ann, "ann", "bo", january_4("18:31:00"))) == "409 already_reported"
 
     start([])
     for reply in [reject(bo, hers), appeal(ann, hers), object(bo, hers), object(ann, his)] {
@@ -917,10 +825,10 @@ test "a report made beside an appeal can't count with it, even if the clock was 
   with_server(() => {
     (ann, bo) = (sign_up("ann"), sign_up("bo"))
     his = report(bo, "bo", "ann", january_4("18:30:00"))
-    expect refusal(try_report(ann, "ann", "bo", "18:34:59")) == "409 already_reported"
+    expect refusal(try_report(ann, "ann", "bo", january_4("18:34:59"))) == "409 already_reported"
     expect appeal(bo, his).status() == 200
     move_clock(-step_back)
-    reported = try_report(ann, "ann", "bo", "18:34:59")
+    reported = try_report(ann, "ann", "bo", january_4("18:34:59"))
     expect reported.status() == 201
     hers = reported.text_at("id")
 
@@ -936,22 +844,21 @@ test "an appeal of doubles only blocks a report of the same winners, in any orde
   with_server(() => {
     [ann, _, cy, di] = ["ann", "bo", "cy", "di"].map(name => sign_up(name)) else never
     expect appeal(cy, report(cy, "cy di", "ann bo", january_4("18:30:00"))).status() == 200
-    expect refusal(try_report(di, "di cy", "bo ann", "18:31:00")) == "409 already_reported"
-    reported = try_report(ann, "ann bo", "cy di", "18:31:00")
+    expect refusal(try_report(di, "di cy", "bo ann", january_4("18:31:00")))
+      == "409 already_reported"
+    reported = try_report(ann, "ann bo", "cy di", january_4("18:31:00"))
     expect reported.status() == 201
     for loser in [cy, di] {
       expect confirm(loser, reported.text_at("id")).status() == 200
     }
 
     expect ratings() == [1516, 1516, 1484, 1484]
-    expect refusal(try_report(ann, "ann cy", "bo di", "18:33:00")) == "409 already_reported"
+    expect refusal(try_report(ann, "ann cy", "bo di", january_4("18:33:00")))
+      == "409 already_reported"
   })
 }
 
 // ## Retiring a referee
-
-fn try_login(name: Str) -> Reply { anonymous().post("/login", credentials(name)) }
-fn try_join(name: Str) -> Reply { anonymous().post("/join", credentials(name)) }
 
 test "a retired referee stays out, and their voids stand" {
   with_server(() => {
@@ -967,10 +874,10 @@ test "a retired referee stays out, and their voids stand" {
 
     start(["RETIRE_REFEREE=", "REFEREE_NAME=ref"])
     expect refusal(try_login("ref")) == "403 shut_out"
-    expect refusal(anonymous().post("/join", credentials("ref"))) == "409 taken"
+    expect refusal(try_join("ref")) == "409 taken"
 
     start(["RETIRE_REFEREE=ann"])
-    expect ann.post("/matches", result("ann", "bo", february(3))).status() == 201
+    expect try_report(ann, "ann", "bo", february(3)).status() == 201
   })
 }
 
@@ -985,7 +892,9 @@ const spellings: List<(Text, Text)> = [
 ]
 
 type Person = Int where 0 <= it < spellings.size
+
 data Restart { after: Interruption, added: Person?, retired: Person? }
+
 type Restarts = List<Restart> where it.size <= 6
 
 // What each kind of person gets for logging in, and for voiding a match that doesn't exist.
@@ -1032,9 +941,7 @@ test "whatever a start names, just the retired referees are shut out" (restarts:
         }
 
         expect void(clients[person], "0").status() == standing.void
-        if standing is not :nobody {
-          expect refusal(anonymous().post("/join", credentials(name))) == "409 taken"
-        }
+        if standing is not :nobody { expect refusal(try_join(name)) == "409 taken" }
       }
 
       is_mistake = restart.retired is some(person) and standings[person] is :nobody | :player
@@ -1127,19 +1034,6 @@ test "spellings that find the same player are one name everywhere" {
 
 // ## Histories
 
-type Club = Map<Text, TestClient>
-
-fn club_of(players: Str) -> Club {
-  Map.of(players.words().list(), name => (name, sign_up(name)))
-}
-
-// A winner reports the match, and the losers confirm it.
-fn play(club: Club, winners: Str, losers: Str, played_at: Str) -> Text {
-  id = report(club[winners.cut(' ').0], winners, losers, played_at)
-  for loser in losers.words() { expect confirm(club[loser], id).status() == 200 }
-  id
-}
-
 test "a player's history is in the order played, and ties go by the order reported" {
   with_server(() => {
     club = club_of("ann bo cy")
@@ -1154,19 +1048,6 @@ test "a player's history is in the order played, and ties go by the order report
     expect get("/players/ann").int_at("rating") == 1515
     expect get("/players/zed/history").status() == 404
   })
-}
-
-type Interruption = nothing | restart | crash | power_cut
-
-fn interrupt(how: Interruption) {
-  match how {
-    :nothing => return
-    :restart => send_sigterm()
-    :crash => kill()
-    :power_cut => power_loss()
-  }
-
-  start([])
 }
 
 // The store's clock stands still through a step back of up to a minute, and follows a larger one.
@@ -1255,7 +1136,7 @@ test "a time from a client is refused, or comes back in a form that clients can 
       for zone in ["Z", "+00:01", "-00:01", "+23:59", "-23:59"] {
         ranking = get("/ranking?at={"{local}{zone}".percent_encode()}")
         expect ranking.status() == 400 or is_readable(ranking.text_at("at"))
-        entry = ann.post("/matches", result("ann", "bo", "{local}{zone}"))
+        entry = try_report(ann, "ann", "bo", "{local}{zone}")
         expect entry.status() == 400 or is_readable(entry.text_at("played_at"))
         if entry.status() == 201 { _ = reject(ann, entry.text_at("id")) }
       }
@@ -1302,7 +1183,7 @@ test "a late result is traced to a player two matches away, and so is its void" 
     expect listed(path, "chain.1.carried_by") == ["cy", "cy"]
     expect numbers(path, "chain.1.points_before") == [18, 17]
     expect numbers(path, "chain.1.points_after") == [17, 18]
-    expect rows_of(path, "chain.1.winners.0 chain.1.losers.0") == ["cy di", "cy di"]
+    expect listed(path, "chain.1.winners.0 chain.1.losers.0") == ["cy di", "cy di"]
   })
 }
 
@@ -1310,6 +1191,7 @@ test "a late result is traced to a player two matches away, and so is its void" 
 
 // With so few times, many matches tie, or are just under or just 5 minutes apart.
 const delays = [0s, 1us, 1m, 5m, 10m, day, day + 5m - 1us, day * 2]
+
 type When = Int where 0 <= it < delays.size
 
 type Seat = Int where 0 <= it <= 3  // a player's place in a match, with the winners first
@@ -1421,9 +1303,9 @@ fn Ladder.already_counts(self, played: Played, played_at: Moment) -> Bool {
 // Returns false if these players already have a match at about that time.
 fn Ladder.report(edit self, club: Club, when: When, played: Played, seat: Seat) -> Bool {
   played_at = Moment.from_seconds(1_801_483_200) + delays[when]  // from noon on 1 February
-  body = result(played.winners.join(" "), played.losers.join(" "), "{played_at}")
   reporter = player_at(played, seat)
-  reply = club[reporter].post("/matches", body)
+  reply =
+    try_report(club[reporter], played.winners.join(" "), played.losers.join(" "), "{played_at}")
   is_new = @has_room_for(played, played_at)
   expect reply.status() == if is_new { 201 } else { 409 }
   if is_new {
@@ -1537,14 +1419,6 @@ fn Ladder.void(edit self, referee: TestClient, at: Int) {
   if not is_closed { @revise(at, "voided") }
 }
 
-// These fields of each item in a list, with spaces between them.
-fn rows_of(path: Str, fields: Str) -> List<Text> {
-  reply = get(path)
-  List.filled_by(reply.int_at("items.size"), i => {
-    fields.words().map(field => reply.json_at("items.{i}.{field}").replace(`"`, "")).join(" ")
-  })
-}
-
 fn Entry.compare_with_server(self) {
   shown = get("/matches/{@id}")
   expect progress(shown).lower_ascii() == ([@status] + @confirmers).join(" ")
@@ -1552,9 +1426,8 @@ fn Entry.compare_with_server(self) {
   expect shown.contains(`"appeal"`) == (@appeal_hours is not none)
   hours = @appeal_hours else return
   expect time_to_reply(shown) == 1h * hours
-  expect @objectors == List.filled_by(shown.int_at("appeal.objections.size"), i => {
-    shown.text_at("appeal.objections.{i}.by").lower_ascii()
-  })
+  expect @objectors
+    == item_paths(shown, "appeal.objections").map(item => shown.text_at("{item}.by").lower_ascii())
 }
 
 fn Ladder.compare_with_server(self) {
@@ -1564,7 +1437,7 @@ fn Ladder.compare_with_server(self) {
 
   var ranked = List<(Int, Text, Int)>()
   for name in names {
-    expect rows_of("/players/{name}/revisions", "match_id cause before after")
+    expect listed("/players/{name}/revisions", "match_id cause before after")
       == (@changes.get(name) else [])
     expect listed("/matches?waiting_for={name}", "id")
       == @entries.filter(entry => entry.waiting_for().has(name)).map(entry => entry.id).reversed()
@@ -1576,7 +1449,7 @@ fn Ladder.compare_with_server(self) {
     if opponents >= 3 { ranked.push((-rating_in(rated, name), name, opponents)) }
   }
 
-  expect rows_of("/ranking", "rank name rating opponents").map(row => row.lower_ascii())
+  expect listed("/ranking", "rank name rating opponents").map(row => row.lower_ascii())
     == ranked.sorted()
       .map(row => "{1 + ranked.count(other => other.0 < row.0)} {row.1} {-row.0} {row.2}")
 }
@@ -1799,7 +1672,7 @@ test "someone who has logged out can't write" {
     (ann, bo, referee) = (sign_up("ann"), sign_up("bo"), log_in("ref"))
     id = report(ann, "ann", "bo", february(1))
     for client in [bo, referee] { expect client.post("/logout", "").status() == 204 }
-    expect bo.post("/matches", result("bo", "ann", february(2))).status() == 401
+    expect try_report(bo, "bo", "ann", february(2)).status() == 401
     expect confirm(bo, id).status() == 401 and reject(bo, id).status() == 401
     expect void(referee, id).status() == 401 and appeal(bo, id).status() == 401
     expect object(bo, id).status() == 401 and uphold(referee, id).status() == 401
