@@ -2,7 +2,6 @@
 import json
 import random
 import tasks
-import time
 import unicode
 import server/access_test { Customer }
 import server/request_search
@@ -10,19 +9,18 @@ import server/scenarios {
   Reply, TestClient, anonymous, as_user, checkpoint, day, kill, move_clock, power_loss, run_command,
   send_sigterm, served_routes, start, wait,
 }
-import ./plain_elo { Draw, Played, names, rating_in, ratings_after }
+import ./plain_elo { Played, names, ratings_after }
 import ./scenes/helpers {
-  Club, Interruption, appeal, club_of, confirm, february, get, interrupt, item_paths, january_4,
-  listed, log_in, numbers, object, play, progress, ratings, refusal, reject, report, report_body,
-  revision_count, sign_up, time_at, time_to_reply, try_join, try_login, try_report, uphold, void,
-  waiting,
+  Club, Interruption, appeal, club_of, confirm, february, get, interrupt, january_4, listed, log_in,
+  numbers, object, play, progress, ratings, refusal, reject, report, report_body, revision_count,
+  sign_up, time_at, time_to_reply, try_join, try_login, try_report, uphold, void, waiting,
 }
 
 with scenarios
 
 const referee_settings: [Str] = ["REFEREE_NAME=ref", "REFEREE_PASSWORD=a long password"]
 
-fn with_server(scenario: fn()) { scenarios.run(main, settings: referee_settings, scenario) }
+pub fn with_server(scenario: fn()) { scenarios.run(main, settings: referee_settings, scenario) }
 
 // ## Players
 
@@ -1184,421 +1182,6 @@ test "a late result is traced to a player two matches away, and so is its void" 
     expect numbers(path, "chain.1.points_before") == [18, 17]
     expect numbers(path, "chain.1.points_after") == [17, 18]
     expect listed(path, "chain.1.winners.0 chain.1.losers.0") == ["cy di", "cy di"]
-  })
-}
-
-// ## A plain ladder
-
-// With so few times, many matches tie, or are just under or just 5 minutes apart.
-const delays = [0s, 1us, 1m, 5m, 10m, day, day + 5m - 1us, day * 2]
-
-type When = Int where 0 <= it < delays.size
-
-type Seat = Int where 0 <= it <= 3  // a player's place in a match, with the winners first
-
-// A u8 picks one of the matches so far.
-type Action =
-  | report(When, Draw, Seat)
-  | play(When, Draw)
-  | report_and_appeal(When, Draw, Seat)
-  | rematch(u8, When, Seat)
-  | confirm(u8, Seat)
-  | confirm_by_all(u8)
-  | reject(u8, Seat)
-  | appeal(u8, Seat)
-  | object(u8, Seat)
-  | uphold(u8)
-  | void(u8)
-  | crash
-  | switch_appeal_hours
-
-type Actions = List<Action> where it.size <= 24
-
-data Entry {
-  id: Text,
-  played_at: Moment,
-  played: Played,
-  reporter: Text,
-  agreed: Set<Text>,
-  disputing: Set<Text> = Set(),
-  confirmers: List<Text> = [],
-  rejecters: List<Text> = [],
-  objectors: List<Text> = [],
-  appeal_hours: Int? = none,  // once it's appealed
-  status: Text = "pending",
-}
-
-// `changes` has each player's revisions, latest first, as the match, the cause and both ratings.
-// Hardly any time passes, so `reply_by` only comes if `appeal_hours` was 0.
-data Ladder {
-  entries: List<Entry> = [],
-  changes: Map<Text, List<Text>> = Map(),
-  appeal_hours: Int = 72,
-}
-
-fn Ladder.counted(self) -> List<Played> {
-  counted = @entries.filter(entry => entry.status == "confirmed")
-  counted.sorted_by(entry => entry.played_at).map(entry => entry.played)
-}
-
-fn Ladder.revise(edit self, at: Int, cause: Str) {
-  was = ratings_after(@counted())
-  @entries[at].status = if cause == "voided" { "voided" } else { "confirmed" }
-  now = ratings_after(@counted())
-  for name in names {
-    (before, after) = (rating_in(was, name), rating_in(now, name))
-    if before == after { continue }
-    @changes.get_or_insert(name, []).insert(0, "{@entries[at].id} {cause} {before} {after}")
-  }
-}
-
-fn everyone_in(played: Played) -> List<Text> { (played.winners + played.losers).sorted() }
-
-fn player_at(played: Played, seat: Seat) -> Text {
-  players = played.winners + played.losers
-  players[seat % players.size]
-}
-
-// The same players, moved round by that many places.
-fn rotated(played: Played, places: Seat) -> Played {
-  side = played.winners.size
-  players = List.filled_by(2 * side, seat => player_at(played, (seat + places) % 4))
-  Played { winners: players[..side], losers: players[side..] }
-}
-
-fn Entry.is_closed(self) -> Bool { @status == "rejected" or @status == "voided" }
-
-fn Entry.is_open(self) -> Bool { @status == "pending" or @status == "appealed" }
-
-fn Entry.dispute(edit self, player: Str) {
-  _ = @agreed.swap_remove(player)
-  @disputing.add(player)
-}
-
-fn Entry.waiting_for(self) -> List<Text> {
-  if not @is_open() { return [] }
-  var names_due = Set.of(@played.losers).difference(@agreed).union(@disputing)
-  if not @agreed.has_any(Set.of(@played.winners)) { names_due.extend(@played.winners) }
-  (@played.winners + @played.losers).filter(name => names_due.has(name))
-}
-
-fn Entry.is_like(self, played: Played, played_at: Moment) -> Bool {
-  max(@played_at - played_at, played_at - @played_at) < 5m
-    and everyone_in(@played) == everyone_in(played)
-}
-
-fn Ladder.has_room_for(self, played: Played, played_at: Moment) -> Bool {
-  @entries.all(entry => {
-    has_other_winners = Set.of(entry.played.winners) != Set.of(played.winners)
-    entry.is_closed()
-      or not entry.is_like(played, played_at)
-      or (entry.status == "appealed" and has_other_winners)
-  })
-}
-
-fn Ladder.already_counts(self, played: Played, played_at: Moment) -> Bool {
-  @entries.any(entry => entry.status == "confirmed" and entry.is_like(played, played_at))
-}
-
-// Returns false if these players already have a match at about that time.
-fn Ladder.report(edit self, club: Club, when: When, played: Played, seat: Seat) -> Bool {
-  played_at = Moment.from_seconds(1_801_483_200) + delays[when]  // from noon on 1 February
-  reporter = player_at(played, seat)
-  reply =
-    try_report(club[reporter], played.winners.join(" "), played.losers.join(" "), "{played_at}")
-  is_new = @has_room_for(played, played_at)
-  expect reply.status() == if is_new { 201 } else { 409 }
-  if is_new {
-    id = reply.text_at("id")
-    @entries.push(Entry { id, played_at, played, reporter, agreed: Set.of([reporter]) })
-  }
-
-  is_new
-}
-
-fn Ladder.confirm(edit self, club: Club, at: Int, seat: Seat) {
-  Entry { id, played_at, played, reporter, confirmers, status, .. } = copy @entries[at]
-  player = player_at(played, seat)
-  reply = confirm(club[player], id)
-  is_awaited = status == "appealed" and @entries[at].waiting_for().has(player)
-  is_own_win = played.winners.has(player) and played.winners.has(reporter)
-  if not is_awaited and (player == reporter or is_own_win) {
-    expect refusal(reply) == "403 not_an_opponent"
-  } else if not @entries[at].is_open() {
-    expect refusal(reply) == "409 already_{status}"
-  } else if not is_awaited and confirmers.has(player) {
-    expect refusal(reply) == "409 already_answered"
-  } else {
-    var entry = copy @entries[at]
-    entry.confirmers.push(player)
-    entry.agreed.add(player)
-    _ = entry.disputing.swap_remove(player)
-    would_count = entry.waiting_for().is_empty()
-    if would_count and @already_counts(played, played_at) {
-      expect refusal(reply) == "409 already_reported"
-      return
-    }
-
-    expect reply.status() == 200
-    @entries[at] = entry
-    if would_count { @revise(at, "confirmed") }
-  }
-}
-
-fn Ladder.confirm_by_all(edit self, club: Club, at: Int) {
-  for seat in 0..2 * @entries[at].played.winners.size { @confirm(club, at, seat) }
-}
-
-fn Ladder.reject(edit self, club: Club, at: Int, seat: Seat) {
-  Entry { id, played, reporter, status, .. } = copy @entries[at]
-  player = player_at(played, seat)
-  reply = reject(club[player], id)
-  if status == "pending" or (status == "appealed" and player == reporter) {
-    expect reply.status() == 200
-    @entries[at].status = "rejected"
-    @entries[at].rejecters.push(player)
-    @entries[at].dispute(player)
-  } else {
-    expect refusal(reply) == "409 already_{status}"
-  }
-}
-
-fn Ladder.appeal(edit self, club: Club, at: Int, seat: Seat) {
-  Entry { id, played_at, played, reporter, rejecters, status, .. } = copy @entries[at]
-  player = player_at(played, seat)
-  reply = appeal(club[player], id)
-  if player != reporter {
-    expect refusal(reply) == "403 not_the_reporter"
-  } else if status != "pending" and (status != "rejected" or rejecters.has(reporter)) {
-    expect refusal(reply) == "409 already_{status}"
-  } else if status == "rejected" and @already_counts(played, played_at) {
-    expect refusal(reply) == "409 already_reported"
-  } else {
-    expect reply.status() == 200
-    @entries[at].status = "appealed"
-    @entries[at].appeal_hours = @appeal_hours
-  }
-}
-
-fn Ladder.object(edit self, club: Club, at: Int, seat: Seat) {
-  Entry { id, played, reporter, objectors, status, .. } = copy @entries[at]
-  player = player_at(played, seat)
-  reply = object(club[player], id)
-  if player == reporter {
-    expect refusal(reply) == "403 not_an_opponent"
-  } else if status != "appealed" {
-    expect refusal(reply) == "409 not_appealed"
-  } else if objectors.has(player) {
-    expect refusal(reply) == "409 already_answered"
-  } else {
-    expect reply.status() == 200
-    @entries[at].objectors.push(player)
-    @entries[at].dispute(player)
-  }
-}
-
-fn Ladder.uphold(edit self, referee: TestClient, at: Int) {
-  entry = copy @entries[at]
-  reply = uphold(referee, entry.id)
-  if entry.status != "appealed" {
-    expect refusal(reply) == "409 not_appealed"
-  } else if entry.appeal_hours != 0
-      and entry.waiting_for().any(name => not entry.objectors.has(name)) {
-    expect refusal(reply) == "409 too_soon"
-  } else if @already_counts(entry.played, entry.played_at) {
-    expect refusal(reply) == "409 already_reported"
-  } else {
-    expect reply.status() == 200
-    @revise(at, "upheld")
-  }
-}
-
-fn Ladder.void(edit self, referee: TestClient, at: Int) {
-  is_closed = @entries[at].is_closed()
-  expect void(referee, @entries[at].id).status() == if is_closed { 409 } else { 200 }
-  if not is_closed { @revise(at, "voided") }
-}
-
-fn Entry.compare_with_server(self) {
-  shown = get("/matches/{@id}")
-  expect progress(shown).lower_ascii() == ([@status] + @confirmers).join(" ")
-  expect (waiting(shown) else "").lower_ascii() == @waiting_for().join(" ")
-  expect shown.contains(`"appeal"`) == (@appeal_hours is not none)
-  hours = @appeal_hours else return
-  expect time_to_reply(shown) == 1h * hours
-  expect @objectors
-    == item_paths(shown, "appeal.objections").map(item => shown.text_at("{item}.by").lower_ascii())
-}
-
-fn Ladder.compare_with_server(self) {
-  (counted, rated) = (@counted(), ratings_after(@counted()))
-  expect ratings() == names.map(name => rating_in(rated, name))
-  for entry in @entries { entry.compare_with_server() }
-
-  var ranked = List<(Int, Text, Int)>()
-  for name in names {
-    expect listed("/players/{name}/revisions", "match_id cause before after")
-      == (@changes.get(name) else [])
-    expect listed("/matches?waiting_for={name}", "id")
-      == @entries.filter(entry => entry.waiting_for().has(name)).map(entry => entry.id).reversed()
-    opponents = names.count(other => counted.any(played => {
-      (played.winners.has(name) and played.losers.has(other))
-        or (played.losers.has(name) and played.winners.has(other))
-    }))
-
-    if opponents >= 3 { ranked.push((-rating_in(rated, name), name, opponents)) }
-  }
-
-  expect listed("/ranking", "rank name rating opponents").map(row => row.lower_ascii())
-    == ranked.sorted()
-      .map(row => "{1 + ranked.count(other => other.0 < row.0)} {row.1} {-row.0} {row.2}")
-}
-
-test "the ratings, the revisions and the ranking agree with a plain ladder" (actions: Actions) {
-  with_server(() => {
-    // Neither the order of joining nor a capital letter may decide a tie.
-    club: Club =
-      Map.of(["Flo", "cy", "Ed", "ann", "di", "Bo"], name => (name.lower_ascii(), sign_up(name)))
-    referee = log_in("ref")
-    var ladder = Ladder {}
-    for action in actions {
-      size = ladder.entries.size
-      match action {
-        :report(when, draw, seat) => { _ = ladder.report(club, when, draw.played(), seat) }
-        :play(when, draw) => if ladder.report(club, when, draw.played(), 0) {
-          ladder.confirm_by_all(club, size)
-        }
-        :report_and_appeal(when, draw, seat) => if ladder.report(club, when, draw.played(), seat) {
-          ladder.appeal(club, size, seat)
-        }
-        :rematch(pick, when, places) => if size > 0 {
-          _ = ladder.report(club, when, rotated(ladder.entries[pick % size].played, places), 0)
-        }
-        :confirm(pick, seat) => if size > 0 { ladder.confirm(club, pick % size, seat) }
-        :confirm_by_all(pick) => if size > 0 { ladder.confirm_by_all(club, pick % size) }
-        :reject(pick, seat) => if size > 0 { ladder.reject(club, pick % size, seat) }
-        :appeal(pick, seat) => if size > 0 { ladder.appeal(club, pick % size, seat) }
-        :object(pick, seat) => if size > 0 { ladder.object(club, pick % size, seat) }
-        :uphold(pick) => if size > 0 { ladder.uphold(referee, pick % size) }
-        :void(pick) => if size > 0 { ladder.void(referee, pick % size) }
-        :crash => interrupt(:crash)
-        :switch_appeal_hours => {
-          ladder.appeal_hours = 72 - ladder.appeal_hours
-          start(["APPEAL_HOURS={ladder.appeal_hours}"])
-        }
-      }
-    }
-
-    ladder.compare_with_server()
-  })
-}
-
-// The test above seldom takes one match through many steps, and that's where appeals are intricate.
-test "each step of many disputes over doubles agrees with the plain ladder" {
-  set_time_limit(120s)
-  with_server(() => {
-    (club, referee) = (club_of(names.join(" ")), log_in("ref"))
-    played = Played { winners: ["ann", "bo"], losers: ["cy", "di"] }
-    var rng = random.new(1), ladder = Ladder {}
-    for at in 0..150 {
-      reporter = at % 4
-      expect ladder.report(club, 0, played, reporter)
-      for _ in 0..16 {
-        seat = rng.below(4)
-        match rng.below(12) {
-          0 => ladder.reject(club, at, seat)
-          1 | 2 | 3 => ladder.appeal(club, at, reporter)
-          4 | 5 | 6 => ladder.object(club, at, seat)
-          7 => ladder.uphold(referee, at)
-          else => ladder.confirm(club, at, seat)
-        }
-
-        ladder.entries[at].compare_with_server()
-      }
-
-      ladder.void(referee, at)  // to make room for the next
-    }
-
-    expect ratings().all(rating => rating == 1500)
-    for cause in ["confirmed", "upheld"] {
-      expect ladder.changes["ann"].count(change => change.contains(cause)) >= 10
-    }
-  })
-}
-
-// Nor does it often leave several matches of the same players open at once.
-test "each step of many disputes between rival reports agrees with the plain ladder" {
-  set_time_limit(120s)
-  with_server(() => {
-    start(["APPEAL_HOURS=0"])
-    (club, referee) = (club_of(names.join(" ")), log_in("ref"))
-    var rng = random.new(1), ladder = Ladder { appeal_hours: 0 }
-    for round in 0..40 {
-      (first, side) = (ladder.entries.size, 1 + round % 2)
-      played = Played { winners: names[..side], losers: names[side..2 * side] }
-      for places in 0..4 {
-        expect ladder.report(club, rng.below(5), rotated(played, places), 0)
-        ladder.reject(club, first + places, side)
-      }
-
-      for _ in 0..24 {
-        (at, seat) = (first + rng.below(4), rng.below(4))
-        match rng.below(12) {
-          0 => ladder.reject(club, at, seat)
-          1 => ladder.void(referee, at)
-          2 | 3 => ladder.uphold(referee, at)
-          4 | 5 | 6 => ladder.confirm(club, at, seat)
-          7 => { _ = ladder.report(club, rng.below(5), played, seat) }
-          else => ladder.appeal(club, at, 0)
-        }
-      }
-
-      for entry in ladder.entries[first..] { entry.compare_with_server() }
-      expect ratings() == names.map(name => rating_in(ratings_after(ladder.counted()), name))
-      for at in first..ladder.entries.size { ladder.void(referee, at) }
-    }
-
-    for cause in ["confirmed", "upheld"] {
-      expect ladder.changes["ann"].count(change => change.contains(cause)) >= 5
-    }
-  })
-}
-
-// Each report is appealed at once, so that only appeals could be in the way of the next.
-test "no appeals stop a report that others won, and no two close reports both count" {
-  set_time_limit(120s)
-  with_server(() => {
-    start(["APPEAL_HOURS=0"])
-    (club, referee) = (club_of(names.join(" ")), log_in("ref"))
-    var rng = random.new(1), ladder = Ladder { appeal_hours: 0 }
-    for round in 0..30 {
-      (first, side) = (ladder.entries.size, 1 + round % 2)
-      var order = copy names[..2 * side]
-      for _ in 0..8 {
-        rng.shuffle(edit order)
-        played = Played { winners: order[..side], losers: order[side..] }
-        is_news = ladder.entries[first..].all(
-          entry => entry.played.losers.any(it => played.winners.has(it))
-        )
-        (at, seat) = (ladder.entries.size, rng.below(4))
-        is_in = ladder.report(club, rng.below(5), played, seat)
-        expect is_in or not is_news
-        if is_in and rng.below(4) == 0 { ladder.reject(club, at, (seat + 1) % 4) }
-        if is_in { ladder.appeal(club, at, seat) }
-      }
-
-      for _ in 0..8 {
-        at = first + rng.below(ladder.entries.size - first)
-        if rng.below(2) == 0 { ladder.uphold(referee, at) } else { ladder.confirm_by_all(club, at) }
-      }
-
-      counted =
-        listed("/matches?status=confirmed", "played_at").map(it => time.parse(it) else never)
-      expect counted.size > 0
-      for i in 1..counted.size { expect counted.sorted()[i] - counted.sorted()[i - 1] >= 5m }
-      for entry in ladder.entries[first..] { entry.compare_with_server() }
-      for at in first..ladder.entries.size { ladder.void(referee, at) }
-    }
   })
 }
 
