@@ -2,41 +2,28 @@
 import json
 import random
 import tasks
-import unicode
 import server/access_test { Customer }
 import server/request_search
 import server/scenarios {
-  Reply, TestClient, anonymous, as_user, checkpoint, day, kill, move_clock, power_loss, run_command,
-  send_sigterm, served_routes, start, wait,
+  Reply, TestClient, anonymous, day, kill, move_clock, run_command, send_sigterm, served_routes,
+  start, wait,
 }
 import ./plain_elo { Played, names, ratings_after }
 import ./scenes/helpers {
-  Club, Interruption, appeal, club_of, confirm, february, get, interrupt, january_4, listed, log_in,
-  numbers, object, play, progress, ratings, refusal, reject, report, report_body, revision_count,
-  sign_up, time_at, time_to_reply, try_join, try_login, try_report, uphold, void, waiting,
+  Club, appeal, club_of, confirm, february, get, january_4, listed, log_in, numbers, object, play,
+  progress, ratings, refusal, reject, report, report_body, revision_count, sign_up, time_at,
+  time_to_reply, try_report, uphold, void, waiting,
 }
 
 with scenarios
 
+pub fn with_settings(variables: [Str], scene: fn()) {
+  scenarios.run(main, settings: variables, scene)
+}
+
 const referee_settings: [Str] = ["REFEREE_NAME=ref", "REFEREE_PASSWORD=a long password"]
 
-pub fn with_server(scenario: fn()) { scenarios.run(main, settings: referee_settings, scenario) }
-
-// ## Players
-
-test "players are listed by name, a page at a time, and survive a crash" {
-  with_server(() => {
-    for name in ["cy", "ann", "Bo"] { _ = sign_up(name) }
-    expect try_join("ANN").status() == 409
-
-    kill()
-    start([])
-    first = get("/players?limit=2")
-    expect first.text_at("items.0.name") == "ann" and first.text_at("items.1.name") == "Bo"
-    rest = get("/players?from={first.text_at("next")}")
-    expect rest.text_at("items.0.name") == "cy" and rest.json_at("next") == "null"
-  })
-}
+pub fn with_server(scene: fn()) { with_settings(referee_settings, scene) }
 
 // ## Reporting
 
@@ -856,335 +843,6 @@ test "an appeal of doubles only blocks a report of the same winners, in any orde
   })
 }
 
-// ## Retiring a referee
-
-test "a retired referee stays out, and their voids stand" {
-  with_server(() => {
-    (ann, _, referee) = (sign_up("ann"), sign_up("bo"), log_in("ref"))
-    (first, second) = (report(ann, "ann", "bo", february(1)), report(ann, "ann", "bo", february(2)))
-    expect void(referee, first).status() == 200
-
-    start(["RETIRE_REFEREE=REF", "REFEREE_NAME=ref2"])
-    expect void(referee, second).status() == 401 and uphold(referee, second).status() == 401
-    expect refusal(try_login("ref")) == "403 shut_out"
-    expect void(log_in("ref2"), second).status() == 200
-    expect listed("/matches", "voided.by") == ["ref2", "ref"]
-
-    start(["RETIRE_REFEREE=", "REFEREE_NAME=ref"])
-    expect refusal(try_login("ref")) == "403 shut_out"
-    expect refusal(try_join("ref")) == "409 taken"
-
-    start(["RETIRE_REFEREE=ann"])
-    expect try_report(ann, "ann", "bo", february(3)).status() == 201
-  })
-}
-
-// Each name, and the same in another case. Ann is a player.
-const spellings: List<(Text, Text)> = [
-  ("ref", "REF"),
-  ("Kim@college.example", "kim@COLLEGE.example"),
-  ("Zoé", "ZOÉ"),
-  ("ann", "Ann"),
-  ("Strauß", "STRAUSS"),
-  ("FIN", "ﬁn"),
-]
-
-type Person = Int where 0 <= it < spellings.size
-
-data Restart { after: Interruption, added: Person?, retired: Person? }
-
-type Restarts = List<Restart> where it.size <= 6
-
-// What each kind of person gets for logging in, and for voiding a match that doesn't exist.
-table Standing | login: Int | void: Int {
-  nobody       | 401        | 401
-  player       | 200        | 403
-  referee      | 200        | 404
-  retired      | 403        | 401
-}
-
-test "whatever a start names, just the retired referees are shut out" (restarts: Restarts) {
-  with_server(() => {
-    var standings: List<Standing> = [:referee, :nobody, :nobody, :player, :nobody, :nobody]
-    var clients: List<TestClient> = [
-      log_in("ref"),
-      anonymous(),
-      anonymous(),
-      sign_up("ann"),
-      anonymous(),
-      anonymous(),
-    ]
-    for restart in restarts {
-      interrupt(restart.after)
-      since = checkpoint()
-      start([
-        "REFEREE_NAME={restart.added.map(person => spellings[person].0) else ""}",
-        "RETIRE_REFEREE={restart.retired.map(person => spellings[person].1) else ""}",
-      ])
-
-      if restart.added is some(person) and standings[person] is :nobody {
-        standings[person] = :referee
-      }
-
-      if restart.retired is some(person) and standings[person] is :referee {
-        standings[person] = :retired
-      }
-
-      for person, standing in standings {
-        name = spellings[person].0
-        login = try_login(name)
-        expect login.status() == standing.login
-        if login.status() == 200 and clients[person] == anonymous() {
-          clients[person] = as_user(name).with_login(login)
-        }
-
-        expect void(clients[person], "0").status() == standing.void
-        if standing is not :nobody { expect refusal(try_join(name)) == "409 taken" }
-      }
-
-      is_mistake = restart.retired is some(person) and standings[person] is :nobody | :player
-      expect since.was_logged("RETIRE_REFEREE") == is_mistake
-    }
-  })
-}
-
-test "whatever fails, a server that's told to retire a referee never serves them" {
-  with_server(() => {
-    (ann, _, referee) = (sign_up("ann"), sign_up("bo"), log_in("ref"))
-    id = report(ann, "ann", "bo", february(1))
-    simulate(() => {
-      start(["RETIRE_REFEREE=ref"])
-      _ = void(referee, id)
-    })
-
-    power_loss()
-    start(["RETIRE_REFEREE="])
-    expect void(referee, id).status() == 401 and listed("/matches", "status") == ["pending"]
-  })
-}
-
-// ## Names
-
-test "a name with ß or a ligature is the same in capitals" {
-  first_referee = ["REFEREE_NAME=Strauß", "REFEREE_PASSWORD=a long password"]
-  scenarios.run(main, settings: first_referee, () => {
-    expect try_login("STRAUSS").status() == 200 and try_login("STRAUSS").text_at("name") == "Strauß"
-    expect refusal(try_join("strauss")) == "409 taken"
-    (club, referee) = (club_of("Weiß ﬁn"), log_in("Strauß"))
-    expect try_login("WEISS").text_at("name") == "Weiß" and try_login("FIN").text_at("name") == "ﬁn"
-    id = play(club, "Weiß", "ﬁn", january_4("18:30:00"))
-
-    since = checkpoint()
-    start(["RETIRE_REFEREE=STRAUSS", "REFEREE_NAME=WEISS", "REFEREE_PASSWORD=another password"])
-    expect since.was_logged("WARNING") and not since.was_logged("RETIRE_REFEREE")
-    login = `{"name":"WEISS","password":"another password"}`
-    expect anonymous().post("/login", login).status() == 401
-    expect void(referee, id).status() == 401 and get("/players/WEISS").int_at("rating") == 1516
-    for name in ["Strauß", "STRAUSS"] {
-      expect refusal(try_login(name)) == "403 shut_out" and refusal(try_join(name)) == "409 taken"
-    }
-  })
-}
-
-// Pairs of spellings: every letter that has several capitals, and some that differ in other ways.
-fn awkward_spellings() -> List<(Text, Text)> {
-  var pairs: List<(Text, Text)> = [("ẞ", "ss"), ("ς", "Σ"), ("İ", "i\u{307}"), ("é", "E\u{301}")]
-  for code in 0..0x10000 {
-    letter = "{Char.of(u32(code)) else continue}"
-    if unicode.upper(letter).char_count() > 1 { pairs.push((letter, unicode.upper(letter))) }
-  }
-
-  pairs
-}
-
-test "spellings that find the same player are one name everywhere" {
-  set_time_limit(120s)
-  is_swapped = each(false, true)
-  with_server(() => {
-    for number, pair in awkward_spellings() {
-      (saved, typed) = if is_swapped { (pair.1, pair.0) } else { pair }
-      (player, as_player) = ("p{number}{saved}", "P{number}{typed}")
-      (referee, as_referee) = ("r{number}{saved}", "R{number}{typed}")
-      name = try_join(player).text_at("name")
-      for spelling in [as_player, "\u{a0}{as_player} "] {
-        expect get("/players/{spelling.percent_encode()}").text_at("name") == name
-        expect try_login(spelling).text_at("name") == name
-      }
-
-      start(["REFEREE_NAME={referee}", "RETIRE_REFEREE={as_player}"])
-      id = try_login(referee).text_at("id")
-      expect try_login(as_referee).text_at("id") == id
-      for spelling in [as_player, as_referee] { expect refusal(try_join(spelling)) == "409 taken" }
-
-      since = checkpoint()
-      start(["REFEREE_NAME={as_player}", "RETIRE_REFEREE={as_referee}"])
-      expect since.was_logged("WARNING") and not since.was_logged("RETIRE_REFEREE")
-      expect try_login(as_player).text_at("name") == name
-
-      start(["REFEREE_NAME={as_referee}", "RETIRE_REFEREE="])
-      for spelling in [referee, as_referee] {
-        expect refusal(try_login(spelling)) == "403 shut_out"
-        expect refusal(try_join(spelling)) == "409 taken"
-      }
-    }
-  })
-}
-
-// ## Histories
-
-test "a player's history is in the order played, and ties go by the order reported" {
-  with_server(() => {
-    club = club_of("ann bo cy")
-    second = report(club["ann"], "bo", "ann", february(2))
-    third = play(club, "ann", "cy", february(2))
-    _ = confirm(club["bo"], second)
-    first = play(club, "ann", "bo", "1969-07-20T20:17:00Z")
-
-    expect listed("/players/ANN/history", "match_id") == [third, second, first]
-    expect numbers("/players/ann/history", "before") == [1499, 1516, 1500]
-    expect numbers("/players/ann/history", "after") == [1515, 1499, 1516]
-    expect get("/players/ann").int_at("rating") == 1515
-    expect get("/players/zed/history").status() == 404
-  })
-}
-
-// The store's clock stands still through a step back of up to a minute, and follows a larger one.
-test "ties go by the order reported, even across a restart or with the clock set back" {
-  (how, step_back) = (each(Interruption.all), each(0s, 30s, day * 7))
-  with_server(() => {
-    (ann, bo) = (sign_up("ann"), sign_up("bo"))
-    _ = sign_up("cy")
-    first = report(bo, "bo", "ann", february(1))
-    move_clock(-step_back)
-    interrupt(how)
-    second = report(log_in("cy"), "ann", "cy", february(1))
-    expect confirm(ann, second).status() == 200
-    move_clock(-step_back)
-    interrupt(how)
-    expect confirm(ann, first).status() == 200
-
-    expect listed("/matches", "id") == [second, first]
-    expect listed("/players/ann/history", "match_id") == [second, first]
-    expect ratings() == [1501, 1516, 1483]  // The other order would give 1499, 1517 and 1484.
-    expect listed("/players/ann/revisions", "match_id") == [first, second]
-    if step_back > 1m {
-      times = listed("/matches", "reported.at")
-      expect times[0] < times[1]  // The server did see its clock go back.
-    }
-  })
-}
-
-// ## Rankings
-
-test "a past ranking follows late results and voids, and idle players drop out" {
-  with_server(() => {
-    club = club_of("ed di cy bo ann")
-    _ = play(club, "ann bo", "cy di", february(5))
-    expect listed("/ranking", "name").is_empty()
-
-    late = play(club, "ann bo", "di ed", february(1))
-    _ = play(club, "cy", "ed", february(9))
-    expect listed("/ranking", "name") == ["ann", "bo", "cy", "ed"]
-    expect numbers("/ranking", "rank") == [1, 1, 3, 4]
-    expect numbers("/ranking", "rating") == [1531, 1531, 1501, 1468]
-
-    past = "/ranking?at={february(5)}"
-    wait(day * 45)
-    expect listed("/ranking", "name").is_empty() and listed(past, "name") == ["ann", "bo"]
-    _ = void(log_in("ref"), late)
-    expect listed(past, "name").is_empty()
-    expect get("/ranking?at=yesterday").status() == 400
-    expect listed("/ranking?at=9999-12-31T23:59:59Z", "name").is_empty()
-  })
-}
-
-test "a match is in the ranking for the time that it shows, however odd that is" {
-  played_at =
-    each("0001-01-01T00:00:00Z", "0001-01-02T00:00:00+23:59", "2027-02-01T12:00:00.123456789Z")
-  with_server(() => {
-    club = club_of("ann bo cy di")
-    ids = ["bo", "cy", "di"].map(loser => play(club, "ann", loser, played_at))
-    shown = get("/matches/{ids[0]}").text_at("played_at")
-    expect listed("/ranking?at={shown}", "name") == ["ann"]
-  })
-}
-
-test "a ranking is only for a time in the years 1 to 9999" {
-  with_server(() => {
-    for at in ["9999-12-31T23:59:59-01:00", "0000-12-31T23:59:59Z"] {
-      reply = get("/ranking?at={at}")
-      expect reply.status() == 400 and reply.text_at("error") == "bad_date"
-    }
-
-    for at in ["9999-12-31T23:59:59Z", "0001-01-01T00:00:00Z"] {
-      expect get("/ranking?at={at}").status() == 200
-    }
-  })
-}
-
-// This has the moments on each side of both limits, and all that a time zone can do to them.
-test "a time from a client is refused, or comes back in a form that clients can read" {
-  with_server(() => {
-    (ann, _) = (sign_up("ann"), sign_up("bo"))
-    for local in [
-      "0000-01-01T00:00:00", "0000-12-31T23:59:59.999999", "0001-01-01T00:00:00",
-      "9999-12-31T23:59:59.999999", "9999-12-31T23:59:60", "+010000-01-01T00:00:00",
-      "-000001-12-31T23:59:59",
-    ] {
-      for zone in ["Z", "+00:01", "-00:01", "+23:59", "-23:59"] {
-        ranking = get("/ranking?at={"{local}{zone}".percent_encode()}")
-        expect ranking.status() == 400 or is_readable(ranking.text_at("at"))
-        entry = try_report(ann, "ann", "bo", "{local}{zone}")
-        expect entry.status() == 400 or is_readable(entry.text_at("played_at"))
-        if entry.status() == 201 { _ = reject(ann, entry.text_at("id")) }
-      }
-    }
-  })
-}
-
-fn is_readable(time: Str) -> Bool {
-  year = time.cut('-').0
-  year.size == 4 and year != "0000"
-}
-
-// ## Revisions
-
-test "a late result is traced to a player two matches away, and so is its void" {
-  with_server(() => {
-    club = club_of("ann bo cy di ed")
-    _ = play(club, "di", "ed", february(2))
-    chain = [play(club, "bo", "cy", february(3)), play(club, "cy", "di", february(4))]
-    on_time = ratings()
-
-    // Cy loses a point more to Bo, and so takes a point more from Di.
-    late = play(club, "ann", "bo", february(1))
-    revisions = get("/matches/{late}/revisions")
-    expect revisions.int_at("items.0.replayed") == 2
-      and revisions.int_at("items.0.changed.size") == 3
-    expect revisions.json_at("items.0.changed.0") == `{"name":"ann","before":1500,"after":1516}`
-    expect revisions.json_at("items.0.changed.1") == `{"name":"bo","before":1516,"after":1501}`
-    expect revisions.json_at("items.0.changed.2") == `{"name":"di","before":1499,"after":1498}`
-
-    _ = void(log_in("ref"), late)
-    kill()
-    start([])
-    expect ratings() == on_time
-    expect listed("/matches/{late}/revisions", "cause") == ["voided", "confirmed"]
-    expect not get("/players/ed/revisions").contains(late)
-
-    path = "/players/di/revisions?limit=2"
-    expect listed(path, "match_id") == [late, late] and numbers(path, "after") == [1499, 1498]
-    expect numbers(path, "chain.size") == [2, 2]
-    expect listed(path, "chain.0.match_id") == [chain[0], chain[0]]
-    expect listed(path, "chain.0.carried_by") == ["bo", "bo"]
-    expect listed(path, "chain.1.match_id") == [chain[1], chain[1]]
-    expect listed(path, "chain.1.carried_by") == ["cy", "cy"]
-    expect numbers(path, "chain.1.points_before") == [18, 17]
-    expect numbers(path, "chain.1.points_after") == [17, 18]
-    expect listed(path, "chain.1.winners.0 chain.1.losers.0") == ["cy di", "cy di"]
-  })
-}
-
 // ## A long history
 
 // The usual limits on a request, shrunk until a short history is as much for them as a long one.
@@ -1249,18 +907,6 @@ test "every route works on a history that's too long for an ordinary request to 
 }
 
 // ## Every route
-
-test "someone who has logged out can't write" {
-  with_server(() => {
-    (ann, bo, referee) = (sign_up("ann"), sign_up("bo"), log_in("ref"))
-    id = report(ann, "ann", "bo", february(1))
-    for client in [bo, referee] { expect client.post("/logout", "").status() == 204 }
-    expect try_report(bo, "bo", "ann", february(2)).status() == 401
-    expect confirm(bo, id).status() == 401 and reject(bo, id).status() == 401
-    expect void(referee, id).status() == 401 and appeal(bo, id).status() == 401
-    expect object(bo, id).status() == 401 and uphold(referee, id).status() == 401
-  })
-}
 
 // A referee may call every route. The body is checked before the match is, so it doesn't matter
 // that they didn't play, or that there's no such match.
