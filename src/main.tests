@@ -5,11 +5,11 @@ import random
 import tasks
 import server/access_test { Customer }
 import server/request_search
-import server/scenarios { day, served_routes, wait }
+import server/scenarios { day, served_routes, set_disk_fault, wait }
 import ./plain_elo { Played, names, ratings_after }
 import ./scenes/helpers {
   Club, appeal, club_of, confirm, february, get, log_in, numbers, object, play, refusal, reject,
-  report, sign_up, uphold, void,
+  report, sign_up, try_report, uphold, void,
 }
 
 with scenarios
@@ -21,6 +21,18 @@ pub fn with_settings(variables: [Str], scene: fn()) {
 const referee_settings: [Str] = ["REFEREE_NAME=ref", "REFEREE_PASSWORD=a long password"]
 
 pub fn with_server(scene: fn()) { with_settings(referee_settings, scene) }
+
+// ## Health
+
+test "/healthz says ok even while nothing can be saved" {
+  with_server(() => {
+    (ann, _) = (sign_up("ann"), sign_up("bo"))
+    set_disk_fault(:full)
+    expect try_report(ann, "ann", "bo", february(1)).status() == 507
+    health = get("/healthz")
+    expect health.status() == 200 and health.body == "ok"
+  })
+}
 
 // ## A long history
 

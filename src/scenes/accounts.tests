@@ -1,4 +1,4 @@
-// Joining, logging out, retiring a referee, and the spellings of a name.
+// Joining, logging out, adding and retiring a referee, and the spellings of a name.
 import unicode
 import server/scenarios { TestClient, anonymous, as_user, checkpoint, kill, power_loss, start }
 import ../main { with_server, with_settings }
@@ -37,7 +37,16 @@ test "someone who has logged out can't write" {
   })
 }
 
-// ## Retiring a referee
+// ## Adding and retiring a referee
+
+test "a new REFEREE_PASSWORD is ignored for a referee who already exists" {
+  with_server(() => {
+    start(["REFEREE_NAME=ref", "REFEREE_PASSWORD=another password"])
+    expect try_login("ref").status() == 200
+    login = `{"name":"ref","password":"another password"}`
+    expect refusal(anonymous().post("/login", login)) == "401 bad_password"
+  })
+}
 
 test "a retired referee stays out, and their voids stand" {
   with_server(() => {

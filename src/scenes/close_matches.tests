@@ -96,6 +96,25 @@ test "an appeal of doubles only blocks a report of the same winners, in any orde
   })
 }
 
+test "an appeal doesn't block the same result from just 5 minutes away, and all of them count" {
+  with_server(() => {
+    [ann, bo, _, _] = ["ann", "bo", "cy", "di"].map(name => sign_up(name)) else never
+    appealed = appeal(bo, report(bo, "bo", "ann", january_4("18:30:00"))).text_at("id")
+    for time in ["18:25:01", "18:34:59"] {
+      expect refusal(try_report(bo, "bo", "ann", january_4(time))) == "409 already_reported"
+    }
+
+    others = ["18:25:00", "18:35:00"].map(time => try_report(bo, "bo", "ann", january_4(time)))
+    expect others.all(reply => reply.status() == 201)
+    for id in [appealed] + others.map(reply => reply.text_at("id")) {
+      expect progress(confirm(ann, id)) == "confirmed ann"
+    }
+
+    expect get("/matches/{appealed}").int_at("points") == 15
+    expect ratings() == [1456, 1544, 1500, 1500]
+  })
+}
+
 // ## Rival reports
 
 // Ann reports that she beat Bo at 18:30, and he rejects it. Returns both of them, and the match.
@@ -263,6 +282,25 @@ test "a report made beside an appeal can't count with it, even if the clock was 
     expect refusal(confirm(bo, hers)) == "409 already_reported"
     expect void(log_in("ref"), his).status() == 200 and confirm(bo, hers).status() == 200
     expect ratings() == [1516, 1484]
+  })
+}
+
+test "once a rival counts, doubles can be confirmed, appealed and objected to, but never count" {
+  with_server(() => {
+    [ann, bo, cy, di] = ["ann", "bo", "cy", "di"].map(name => sign_up(name)) else never
+    hers = appeal(ann, report(ann, "ann bo", "cy di", january_4("18:30:00"))).text_at("id")
+    rival = report(cy, "cy di", "ann bo", january_4("18:31:00"))
+    for loser in [cy, di] { expect confirm(loser, hers).status() == 200 }
+
+    early = confirm(ann, rival)
+    expect progress(early) == "pending ann" and waiting(early) == "bo"
+    expect refusal(confirm(bo, rival)) == "409 already_reported"
+
+    referee = log_in("ref")
+    expect appeal(cy, rival).status() == 200 and refusal(uphold(referee, rival)) == "409 too_soon"
+    expect object(bo, rival).status() == 200
+    expect refusal(uphold(referee, rival)) == "409 already_reported"
+    expect ratings() == [1516, 1516, 1484, 1484]
   })
 }
 

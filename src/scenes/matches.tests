@@ -3,8 +3,8 @@ import tasks
 import server/scenarios { Reply, TestClient, anonymous, kill, start }
 import ../main { with_server }
 import ./helpers {
-  confirm, february, get, january_4, listed, log_in, numbers, progress, ratings, refusal, reject,
-  report, report_body, revision_count, sign_up, try_report, void, waiting,
+  appeal, club_of, confirm, february, get, interrupt, january_4, listed, log_in, numbers, progress,
+  ratings, refusal, reject, report, report_body, revision_count, sign_up, try_report, void, waiting,
 }
 
 with scenarios
@@ -31,6 +31,22 @@ test "a report that can't be right is refused" {
     }
 
     expect listed("/matches", "id").is_empty()
+  })
+}
+
+test "a report that's sent again with its key is entered once, even after a crash" {
+  with_server(() => {
+    ann = club_of("ann bo cy di")["ann"]
+    (with_key, played_at) =
+      (ann.with_header("idempotency-key", "first-report"), january_4("18:30:00"))
+    first = try_report(with_key, "ann", "bo", played_at)
+    expect first.status() == 201
+
+    interrupt(:crash)
+    again = try_report(with_key, "ann", "bo", played_at)
+    expect again.status() == 201 and again.text_at("id") == first.text_at("id")
+    expect listed("/matches", "id") == [first.text_at("id")]
+    expect refusal(try_report(ann, "ann", "bo", played_at)) == "409 already_reported"
   })
 }
 
@@ -297,5 +313,44 @@ test "the matches that are waiting for a player can be listed, with the other fi
     expect confirm(bo, second).status() == 200
     start([])
     expect listed("/matches?waiting_for=bo", "id") == [first]
+  })
+}
+
+// Lists the matches' ids in pages of one, following `next`.
+fn ids_one_at_a_time(query: Str) -> List<Text> {
+  var ids = List<Text>(), cursor = ""
+  loop {
+    page = get("/matches?limit=1&from={cursor}&{query}")
+    expect page.int_at("items.size") == 1
+    ids.push(page.text_at("items.0.id"))
+    if page.json_at("next") == "null" { return ids }
+    cursor = page.text_at("next")
+  }
+}
+
+test "each mix of filters lists its matches, whole or a page at a time" {
+  with_server(() => {
+    [ann, bo, cy, _] = ["ann", "bo", "cy", "di"].map(name => sign_up(name)) else never
+    a = confirm(bo, report(ann, "ann", "bo", january_4("10:00:00"))).text_at("id")
+    b = report(ann, "ann", "bo", january_4("11:00:00"))
+    c = appeal(cy, report(cy, "cy", "bo", january_4("12:00:00"))).text_at("id")
+    d = reject(cy, report(ann, "ann", "cy", january_4("13:00:00"))).text_at("id")
+    e = appeal(ann, report(ann, "ann", "bo", january_4("14:00:00"))).text_at("id")
+    f = void(log_in("ref"), report(bo, "bo", "cy", january_4("15:00:00"))).text_at("id")
+    lists: List<(Text, List<Text>)> = [
+      ("", [f, e, d, c, b, a]),
+      ("player=ann", [e, d, b, a]),
+      ("status=rejected", [d]),
+      ("status=voided", [f]),
+      ("player=cy&status=appealed", [c]),
+      ("waiting_for=bo", [e, c, b]),
+      ("waiting_for=bo&player=ann", [e, b]),
+      ("waiting_for=bo&status=appealed", [e, c]),
+      ("waiting_for=bo&player=ann&status=appealed", [e]),
+    ]
+
+    for (query, ids) in lists {
+      expect listed("/matches?{query}", "id") == ids and ids_one_at_a_time(query) == ids
+    }
   })
 }
