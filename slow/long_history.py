@@ -12,14 +12,16 @@ import sys
 import tempfile
 import threading
 from concurrent.futures import ThreadPoolExecutor
+from contextlib import contextmanager
 from datetime import timedelta
 from pathlib import Path
 
-os.environ["PLAYERS"] = "2000"  # Each can report 200 matches a day.
-os.environ["PROGRAM"] = os.path.abspath(os.environ["PROGRAM"])
+sys.dont_write_bytecode = True
 sys.path.insert(0, str(Path(__file__).resolve().parent.parent / "test"))
-import season
+from built_server import Server, in_parallel
+from plain_season import Season
 
+PLAYERS = 2000  # Each can report 200 matches a day.
 MATCHES = 380_000
 SIGN_UPS_PER_START = 500  # One address may sign up only so many in an hour.
 
@@ -28,78 +30,67 @@ MEMORY_FACTOR = 4
 READERS = 4
 
 
-def play_doubles(number):
-    players = random.Random(number).sample(season.NAMES, 4)
-    season.play(season.NOW - timedelta(seconds=MATCHES - number), players[:2], players[2:])
+def play_doubles(season, number):
+    players = random.Random(number).sample(season.names, 4)
+    season.play(season.end - timedelta(seconds=MATCHES - number), players[:2], players[2:])
 
 
-def with_server(step):
-    """Runs the step in a new thread, so that it has no connection to an earlier server."""
-    server = season.start()
-    try:
-        with ThreadPoolExecutor(1) as thread:
-            thread.submit(step).result()
-    finally:
-        server.kill()
-        server.wait()
-
-
-def in_parallel(threads, step, items):
-    with ThreadPoolExecutor(threads) as pool:
-        list(pool.map(step, items))
-
-
-def megabytes_at_startup():
-    server = season.start()
-    try:
-        status = Path(f"/proc/{server.pid}/status").read_text()
-    finally:
-        server.kill()
-        server.wait()
+def megabytes_at_startup(server):
+    with server.running() as process:
+        status = Path(f"/proc/{process.pid}/status").read_text()
     return int(status.split("VmRSS:")[1].split()[0]) // 1024
 
 
-def beside_readers(step):
-    """Runs the step while other clients read the ranking over and over."""
+@contextmanager
+def ranking_readers(server):
+    """Has other clients read the ranking over and over, until the block ends."""
     done = threading.Event()
 
     def read_rankings():
         while not done.is_set():
-            assert len(season.call("/ranking")["items"]) == season.PLAYERS
+            assert len(server.call("/ranking")["items"]) == PLAYERS
 
     with ThreadPoolExecutor(READERS) as pool:
         readers = [pool.submit(read_rankings) for _ in range(READERS)]
         try:
-            step()
+            yield
         finally:
             done.set()
         for reader in readers:
             reader.result()
 
 
-def void_oldest_matches():
-    season.sign_in("/login", "ref")
-    for _, match_id, _, _ in sorted(season.counted.values())[:6]:
-        season.call(f"/matches/{match_id}/void", season.LONGEST_REASON, "ref")
-        del season.counted[match_id]
+def void_back_to_back(season):
+    """Nothing is checked between these voids, so that the server gets no rest."""
+    for match_id in season.oldest_ids(6):
+        season.void(match_id)
+
+
+def check_long_history(server):
+    season = Season(server, PLAYERS)
+    for first in range(0, PLAYERS, SIGN_UPS_PER_START):
+        with server.running():
+            season.join(season.names[first : first + SIGN_UPS_PER_START])
+    with server.running():
+        in_parallel(16, lambda number: play_doubles(season, number), range(MATCHES))
+
+    memory = f"{MEMORY_FACTOR * megabytes_at_startup(server)}MB"
+    print(f"STET_MEMORY={memory}")
+    for edit in [void_back_to_back, Season.edit_oldest_matches]:
+        with server.running(STET_MEMORY=memory), ranking_readers(server):
+            server.sign_in("/login", "ref")
+            edit(season)
+        with server.running(STET_MEMORY=memory):
+            season.compare_with_replay()
 
 
 def main():
     random.seed(1)
-    for first in range(0, season.PLAYERS, SIGN_UPS_PER_START):
-        names = season.NAMES[first : first + SIGN_UPS_PER_START]
-        with_server(lambda: in_parallel(4, lambda name: season.sign_in("/join", name), names))
-    with_server(lambda: in_parallel(16, play_doubles, range(MATCHES)))
-    os.environ["STET_MEMORY"] = f"{MEMORY_FACTOR * megabytes_at_startup()}MB"
-    print(f"STET_MEMORY={os.environ['STET_MEMORY']}")
-    with_server(lambda: beside_readers(void_oldest_matches))
-    with_server(season.compare_with_replay)
-    with_server(lambda: beside_readers(season.edit_oldest_matches))
-    with_server(season.compare_with_replay)
-    for route, seconds in sorted(season.slowest.items()):
-        print(f"{seconds * 1000:6.0f} ms  {route}")
+    server = Server()
+    with tempfile.TemporaryDirectory() as folder:
+        os.chdir(folder)
+        check_long_history(server)
+    server.print_slowest()
 
 
-with tempfile.TemporaryDirectory() as folder:
-    os.chdir(folder)
-    main()
+main()

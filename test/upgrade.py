@@ -22,15 +22,16 @@ data_with_clashing_names.tar.gz was saved when accounts took ß and ss for diffe
 the players STRAUSS and Weiß, and the referees Strauß, WEISS, Großfuß and GROSSFUSS, in that order.
 Each one's password is "the password of" and their name.
 """
-import os
 import sys
 import tarfile
 from pathlib import Path
 
 sys.dont_write_bytecode = True
-from season import call, per_thread, sign_in, start
+from built_server import Server
 
 REASON = {"reason": "a friendly"}
+
+server = Server(APPEAL_HOURS="0")
 
 
 def progress(match):
@@ -38,21 +39,21 @@ def progress(match):
 
 
 def ratings(*names):
-    return [call(f"/players/{name}")["rating"] for name in names]
+    return [server.call(f"/players/{name}")["rating"] for name in names]
 
 
 def act(name, verb, match, body={}):
-    sign_in("/login", name)
-    return progress(call(f"/matches/{match['id']}/{verb}", body, name))
+    server.sign_in("/login", name)
+    return progress(server.call(f"/matches/{match['id']}/{verb}", body, name))
 
 
 def refusal(name, verb, match, body=REASON):
-    sign_in("/login", name)
-    return call(f"/matches/{match['id']}/{verb}", body, name, refused=409)["error"]
+    server.sign_in("/login", name)
+    return server.call(f"/matches/{match['id']}/{verb}", body, name, refused=409)["error"]
 
 
 def check_old_matches():
-    matches = call("/matches")["items"][::-1]
+    matches = server.call("/matches")["items"][::-1]
     counted, first, second, pending, voided, rejected, repeat = matches
     assert progress(counted) == ["confirmed", "cy"] and counted["points"] == 16
     assert counted["confirmations"] == [counted["answered"]]
@@ -75,7 +76,7 @@ def check_old_matches():
 
 
 def appeal_old_repeats():
-    _, first, second, pending, _, rejected, repeat = call("/matches")["items"][::-1]
+    _, first, second, pending, _, rejected, repeat = server.call("/matches")["items"][::-1]
     assert act("ed", "appeal", rejected, REASON) == ["appealed"]
     for match in [first, second]:
         assert act("x", "appeal", match, REASON) == ["appealed"]
@@ -93,25 +94,25 @@ def appeal_old_repeats():
 
 
 def appeal_saved_matches():
-    pending, rejected, confirmed = call("/matches")["items"][::-1]
+    pending, rejected, confirmed = server.call("/matches")["items"][::-1]
     assert ratings("ann") == [1516]
-    assert call("/matches?waiting_for=bo")["items"] == [pending]
+    assert server.call("/matches?waiting_for=bo")["items"] == [pending]
     assert refusal("ann", "appeal", confirmed) == "already_confirmed"
     for match in [pending, rejected]:
         assert act("ann", "appeal", match, REASON) == ["appealed"]
     for match in [pending, rejected]:
         assert act("ref", "uphold", match, REASON) == ["confirmed"]
 
-    matches = call("/matches")["items"][::-1]
+    matches = server.call("/matches")["items"][::-1]
     assert [match["points"] for match in matches] == [16, 15, 13] and ratings("ann") == [1544]
     assert matches[1]["appeal"]["rejected"] == rejected["answered"]
 
 
 def make_held_off_appeal():
-    his, hers = call("/matches")["items"]
+    his, hers = server.call("/matches")["items"]
     assert his["status"] == "appealed" and his["appeal"]["reply_by"] == "2027-01-11T18:00:04.789Z"
     assert act("ann", "appeal", hers, REASON) == ["appealed"]
-    assert call(f"/matches/{his['id']}") == his and ratings("ann", "bo") == [1500, 1500]
+    assert server.call(f"/matches/{his['id']}") == his and ratings("ann", "bo") == [1500, 1500]
 
     assert act("ref", "uphold", hers, REASON) == ["confirmed"]
     assert refusal("ann", "confirm", his, {}) == "already_reported"
@@ -119,11 +120,11 @@ def make_held_off_appeal():
 
 
 def report_beside_saved_appeal():
-    his, _ = call("/matches")["items"]
-    sign_in("/login", "ann")
+    his, _ = server.call("/matches")["items"]
+    server.sign_in("/login", "ann")
     body = {"winners": ["ann"], "losers": ["bo"], "games": [[11, 7]], "played_at": his["played_at"]}
-    hers = call("/matches", body, "ann")
-    assert call(f"/matches/{his['id']}") == his
+    hers = server.call("/matches", body, "ann")
+    assert server.call(f"/matches/{his['id']}") == his
 
     assert act("bo", "confirm", hers) == ["confirmed", "bo"]
     assert refusal("ann", "confirm", his, {}) == "already_reported"
@@ -132,7 +133,8 @@ def report_beside_saved_appeal():
 
 def log_in_as(spelling, name, refused=None):
     """Logs in with the password of the account that has exactly that name."""
-    reply = call("/login", {"name": spelling, "password": f"the password of {name}"}, None, refused)
+    login = {"name": spelling, "password": f"the password of {name}"}
+    reply = server.call("/login", login, refused=refused)
     return reply["error" if refused else "name"]
 
 
@@ -158,18 +160,10 @@ def retire_two_referees():
 def with_data(archive_name, check, retiring=""):
     with tarfile.open(Path(__file__).with_name(archive_name)) as archive:
         archive.extractall(check.__name__)
-    os.environ["DATA"] = f"{check.__name__}/data"
-    os.environ["RETIRE_REFEREE"] = retiring
-    server = start()
-    try:
+    with server.running(DATA=f"{check.__name__}/data", RETIRE_REFEREE=retiring):
         check()
-        per_thread.connection.close()
-    finally:
-        server.kill()
-        server.wait()
 
 
-os.environ["APPEAL_HOURS"] = "0"
 with_data("old_data.tar.gz", check_old_matches)
 with_data("old_data.tar.gz", appeal_old_repeats)
 with_data("data_before_appeals.tar.gz", appeal_saved_matches)
