@@ -1,8 +1,8 @@
 #!/usr/bin/env python3
 """Starts the built server on data that earlier releases saved, which today's program can't make.
 
-old_data.tar.gz was saved when one opponent's word was enough and matches could be a minute apart.
-It has these matches, in the order reported, each by its first winner:
+data_before_five_minute_rule.tar.gz was saved when matches could be a minute apart, and one
+opponent's word was enough. It has these matches, in the order reported, each by its first winner:
 
     18:30  ann and bo beat cy and di     confirmed by cy
     18:30  x beat y                      pending
@@ -164,8 +164,8 @@ def with_data(archive_name, check, retiring=""):
         check()
 
 
-with_data("old_data.tar.gz", check_old_matches)
-with_data("old_data.tar.gz", appeal_old_repeats)
+with_data("data_before_five_minute_rule.tar.gz", check_old_matches)
+with_data("data_before_five_minute_rule.tar.gz", appeal_old_repeats)
 with_data("data_before_appeals.tar.gz", appeal_saved_matches)
 with_data("data_with_held_off_appeal.tar.gz", make_held_off_appeal)
 with_data("data_with_held_off_appeal.tar.gz", report_beside_saved_appeal)
