@@ -1,4 +1,6 @@
 // The stored data, and the rules that every change to it has to follow.
+part state/close_matches
+
 import error
 import unicode
 import server/saved_state { Tx }
@@ -9,6 +11,7 @@ import ./matches { Act, Answer, Appeal, Games, Match, Reason, Report, Ruling, St
 import ./tracing { Trace }
 
 pub data Player { name: Text }
+
 pub data PlayerIndexes { name: store.Index<Text> }
 
 pub PlayerIndexes is store.Indexes<Text, Player> {
@@ -21,35 +24,31 @@ pub data MatchIndexes {
   player: store.Index<Text>,
   status: store.Index<Text>,
   reporter: store.Index<(Text, Moment)>,
-  meeting: store.Index<(Text, Text, Moment)>,   // everyone who played, the status, and when
-  appealed: store.Index<(Text, Text, Moment)>,  // the winners, the losers, and when
+  players_and_status: store.Index<TimedKey>,  // to find close matches
+  appealed_sides: store.Index<TimedKey>,      // to find close appeals that have the same winners
   waiting_for: store.Index<Text>,
 }
 
 pub MatchIndexes is store.Indexes<Text, Match> {
   fn add_keys(edit self, _id: Text, entry: Match) {
-    Report { lineup, played_at, reported, .. } = entry.report
+    Report { lineup, reported, .. } = entry.report
     for player in lineup.players() { @player.add(player) }
     @reporter.add((reported.by, reported.at))
     @status.add(entry.status().name)
     for player in entry.waiting_for() else [] { @waiting_for.add(player) }
     if entry.status() is :pending | :appealed | :confirmed {
-      @meeting.add((key_of(lineup.players()), entry.status().name, played_at))
+      @players_and_status.add(players_and_status_key(entry.report, entry.status()))
     }
 
-    if entry.status() is :appealed {
-      @appealed.add((key_of(lineup.winners), key_of(lineup.losers), played_at))
-    }
+    if entry.status() is :appealed { @appealed_sides.add(sides_key(entry.report)) }
   }
 }
-
-// The same for the same players, in any order.
-fn key_of(players: [Text]) -> Text { players.sorted().join(" ") }
 
 pub type Cause = confirmed | voided | upheld
 
 // What it did to the ratings when a match began or ceased to count.
 pub data Revision { match_id: Text, cause: Cause, at: Moment, traced: Trace }
+
 pub data RevisionIndexes { match_id: store.Index<Text>, player: store.Index<Text> }
 
 pub RevisionIndexes is store.Indexes<Text, Revision> {
@@ -98,61 +97,6 @@ pub fn State.name_of(self, player_id: Str) -> Text {
 
 pub fn State.names_of(self, side: [Text]) -> List<Text> { side.map(id => @name_of(id)) }
 
-const min_gap_minutes = 5
-
-type Meetings = store.Iter<Text, Match, store.InMemory, store.ByIndex<(Text, Text, Moment)>>
-
-// The matches with that status that the same players played at about the same time. Rejected and
-// voided ones aren't indexed.
-fn State.matches_like(self, report: Report, status: Status) -> Meetings {
-  (key, gap) = (key_of(report.lineup.players()), 1m * min_gap_minutes)
-  @matches
-    .all_by(it => it.meeting)
-    .after((key, status.name, report.played_at - gap))
-    .before((key, status.name, report.played_at + gap))
-}
-
-// The appealed ones among them that have the same winners.
-fn State.appeals_like(self, report: Report) -> Meetings {
-  (winners, losers) = (key_of(report.lineup.winners), key_of(report.lineup.losers))
-  gap = 1m * min_gap_minutes
-  @matches
-    .all_by(it => it.appealed)
-    .after((winners, losers, report.played_at - gap))
-    .before((winners, losers, report.played_at + gap))
-}
-
-// Counts the matches that a new report would repeat. An appeal for other winners isn't one, since
-// the players who dispute it can't reject it to make room for their own report.
-fn State.count_repeats(self, report: Report) -> Int {
-  [Status.pending, :confirmed].sum(status => @matches_like(report, status).count())
-    + @appeals_like(report).count()
-}
-
-fn State.has_appeal_near(self, report: Report) -> Bool {
-  @matches_like(report, :appealed).count() > 0
-}
-
-fn already_reported() -> error.Error {
-  error.conflict(
-    "These players already have a match less than {min_gap_minutes} minutes from that time.",
-    code: "already_reported",
-  )
-}
-
-// Of two close matches, only one may count, unless both are older than that rule. They must be if
-// the first to be reported was never rejected and the second wasn't reported beside an appeal,
-// since the first would otherwise have blocked the second.
-fn State.refuse_second_count(self, id: Str, entry: Match) {
-  for (other_id, other) in @matches_like(entry.report, :confirmed).to_list() {
-    first = if id < other_id { entry } else { other }
-    second = if id < other_id { other } else { entry }
-    if first.appeal?.rejected is not none or second.report.is_beside_appeal {
-      fail already_reported()
-    }
-  }
-}
-
 const max_daily_reports = 200
 
 // Returns the new match's id.
@@ -173,8 +117,8 @@ pub fn State.add_report(
     )
   }
 
-  if @count_repeats(entry.report) > 0 { fail already_reported() }
-  entry.report.is_beside_appeal = @has_appeal_near(entry.report)
+  @refuse_repeat(entry.report)
+  entry.report.is_beside_appeal = @has_close_match(entry.report, :appealed)
   id = tx.new_id()
   @matches.insert(id, entry)
   id
@@ -197,10 +141,7 @@ pub fn State.add_appeal(edit self, edit tx: Tx, id: Str, reason: Reason, time_to
   var entry = error.found(@matches.get(id))
   was_rejected = entry.status() is :rejected
   entry.add_appeal(act_of(tx), reason, time_to_reply)
-  if was_rejected and @matches_like(entry.report, :confirmed).count() > 0 {
-    fail already_reported()
-  }
-
+  if was_rejected { @refuse_revived_repeat(entry.report) }
   @matches.put(id, entry)
 }
 
@@ -285,27 +226,7 @@ pub State is saved_state.Stored {
     kept_lineups = tx.keeps_rule("everyone in a match has joined as a player", all_have_joined)
     proved require kept_lineups
 
-    // Only new and revived matches are tested, since closer pairs used to be allowed.
-    none_repeat = after.matches.all_changes(before.matches, (id, was, now) => match (was, now) {
-      (none, some(new)) => after.count_repeats(new.report) <= 1
-        and new.report.is_beside_appeal == after.has_appeal_near(new.report)
-      (some(earlier), some(entry)) if earlier.status() is :rejected => entry.status() is :rejected
-        or after.matches_like(entry.report, :confirmed).keys().all(other => other == id)
-      _ => true
-    })
-
-    tx.guard_rule("a new or revived match doesn't repeat another", none_repeat)
-
-    none_count_twice = after.matches.all_changes(before.matches, (id, was, now) => {
-      entry = now else return true
-      if was?.status() == :confirmed or entry.status() is not :confirmed { return true }
-      after.matches_like(entry.report, :confirmed).to_list().all(((other_id, other)) => {
-        not (id < other_id and are_rivals(entry, other))
-          and not (other_id < id and are_rivals(other, entry))
-      })
-    })
-
-    tx.guard_rule("a match that both sides report counts once", none_count_twice)
+    check_close_matches(before, after, edit tx)
 
     answers_are_fair = after.matches.all_changes(before.matches, (_, was, now) => {
       was?.answer == now?.answer
@@ -424,12 +345,6 @@ pub State is saved_state.Stored {
       }
     }
   }
-}
-
-// A match may have had a rival reported while it was rejected or appealed. Any other close pair is
-// older than the rule against repeats.
-fn are_rivals(first: Match, second: Match) -> Bool {
-  second.report.is_beside_appeal or (first.appeal is some(appeal) and appeal.rejected is not none)
 }
 
 // A rejection that's appealed has to move to the appeal. Any other answer is final.
