@@ -1,5 +1,6 @@
 // A reported match, and who may do what with it.
 import error
+import server/store
 import ./dates
 import ./elo { Lineup }
 
@@ -24,10 +25,13 @@ pub data Report {
   games: Games,
   played_at: Moment,
   reported: Act,
-  // Whether a close match of the same players was under appeal when this was reported. Their times
-  // can't show that, since a clock can be set back.
-  is_beside_appeal: Bool = false,
+  // Whether a close match (state/close_matches.stet) was under appeal when this was reported. Their
+  // times can't show that, since a clock can be set back.
+  had_close_appeal: Bool = false,
 }
+
+// Earlier releases saved the field by this name.
+pub Report is store.Row { had_close_appeal as "is_beside_appeal" }
 
 pub type Verdict = confirmed | rejected
 pub data Answer { verdict: Verdict, act: Act }

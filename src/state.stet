@@ -118,7 +118,7 @@ pub fn State.add_report(
   }
 
   @refuse_repeat(entry.report)
-  entry.report.is_beside_appeal = @has_close_match(entry.report, :appealed)
+  entry.report.had_close_appeal = @has_close_match(entry.report, :appealed)
   id = tx.new_id()
   @matches.insert(id, entry)
   id

@@ -277,19 +277,20 @@ test "a revived match doesn't repeat a confirmed one" {
     == no_repeats
 }
 
-test "a new match only repeats an appealed one with the same winners, and says it's beside it" {
-  (gap, is_beside_appeal) = (each(0s, 5m - 1us, 1us - 5m, 5m, -5m), each(false, true))
+test "a new match only repeats an appealed one with the same winners, and notes a close appeal" {
+  (gap, had_close_appeal) = (each(0s, 5m - 1us, 1us - 5m, 5m, -5m), each(false, true))
   (winners, losers) = each(("bo ann", "di cy"), ("ann cy", "bo di"), ("cy di", "ann bo"))
   lineup = Lineup {
     winners: winners.words().map(name => Text(name)),
     losers: losers.words().map(name => Text(name)),
   }
 
-  report = Report { ..doubles(), lineup, played_at: Moment.epoch() - gap, is_beside_appeal }
+  report = Report { ..doubles(), lineup, played_at: Moment.epoch() - gap, had_close_appeal }
+
   is_fair = if -5m < gap < 5m {
-    is_beside_appeal and winners != "bo ann"
+    had_close_appeal and winners != "bo ann"
   } else {
-    not is_beside_appeal
+    not had_close_appeal
   }
 
   expect broken_rule(with_appeal(), "ann", state => state.matches.put("n", Match { report }))
@@ -420,12 +421,12 @@ test "an appeal that nobody answers can be upheld from the very moment of reply_
   }
 }
 
-// Ann has appealed two matches, and Cy had rejected those in `revived`. The one that `beside` names
-// was reported beside an appeal. The rival now counts, and "m" only needs Cy's word or a referee's.
-fn with_counted_rival(rival_id: Str, gap: Duration, revived: [Str], beside: Str) -> State {
+// Ann has appealed two matches, and Cy had rejected those in `revived`. The one that `marked` names
+// has `had_close_appeal` set. The rival now counts, and "m" only needs Cy's word or a referee's.
+fn with_counted_rival(rival_id: Str, gap: Duration, revived: [Str], marked: Str) -> State {
   var state = with_players()
   for (id, played_at) in [("m", Moment.epoch()), (rival_id, Moment.epoch() - gap)] {
-    var entry = awaiting_cy(Report { ..doubles(), played_at, is_beside_appeal: id == beside })
+    var entry = awaiting_cy(Report { ..doubles(), played_at, had_close_appeal: id == marked })
     if revived.has(id) {
       entry.add_answer(Answer { verdict: :rejected, act: act_by("cy") })
     }
@@ -440,10 +441,10 @@ fn with_counted_rival(rival_id: Str, gap: Duration, revived: [Str], beside: Str)
 
 test "of two close matches only one counts, unless they're plainly older than that rule" {
   (rival_id, revived) = (each("l", "n"), each("", "l", "m", "n", "l m n").words().list())
-  (gap, beside) = (each(0s, 5m - 1us, 1us - 5m, 5m, -5m), each("", "l", "m", "n"))
-  before = with_counted_rival(rival_id, gap, revived, beside)
+  (gap, marked) = (each(0s, 5m - 1us, 1us - 5m, 5m, -5m), each("", "l", "m", "n"))
+  before = with_counted_rival(rival_id, gap, revived, marked)
   (first, second) = if rival_id == "l" { ("l", "m") } else { ("m", "n") }
-  is_refused = -5m < gap < 5m and (revived.has(first) or beside == second)
+  is_refused = -5m < gap < 5m and (revived.has(first) or marked == second)
 
   rule = if is_refused { some("a match that both sides report counts once") } else { none }
   expect broken_rule(before, "cy", state => force_confirm(edit state, "cy")) == rule

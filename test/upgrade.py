@@ -119,7 +119,7 @@ def make_held_off_appeal():
     assert ratings("ann", "bo") == [1516, 1484]
 
 
-def report_beside_saved_appeal():
+def report_close_to_saved_appeal():
     his, _ = server.call("/matches")["items"]
     server.sign_in("/login", "ann")
     body = {"winners": ["ann"], "losers": ["bo"], "games": [[11, 7]], "played_at": his["played_at"]}
@@ -168,7 +168,7 @@ with_data("data_before_five_minute_rule.tar.gz", check_old_matches)
 with_data("data_before_five_minute_rule.tar.gz", appeal_old_repeats)
 with_data("data_before_appeals.tar.gz", appeal_saved_matches)
 with_data("data_with_held_off_appeal.tar.gz", make_held_off_appeal)
-with_data("data_with_held_off_appeal.tar.gz", report_beside_saved_appeal)
+with_data("data_with_held_off_appeal.tar.gz", report_close_to_saved_appeal)
 with_data("data_with_clashing_names.tar.gz", use_clashing_names)
 with_data("data_with_clashing_names.tar.gz", retire_beside_player, retiring="STRAUSS")
 with_data("data_with_clashing_names.tar.gz", retire_two_referees, retiring="großfuß")

@@ -265,7 +265,7 @@ test "a loser's appeal doesn't keep the winner's report out, and only one of the
 }
 
 // If the clock is set back, her report seems to be older than his appeal, and that mustn't matter.
-test "a report made beside an appeal can't count with it, even if the clock was set back" {
+test "a report close to an appeal can't count with it, even if the clock was set back" {
   step_back = each(0s, 30s, 1h)
   with_server(() => {
     (ann, bo) = (sign_up("ann"), sign_up("bo"))

@@ -77,7 +77,7 @@ fn State.refuse_second_count(self, id: Str, entry: Match) {
     // appealed. So any other pair is older, and both of its matches may count.
     first = if id < other_id { entry } else { other }
     second = if id < other_id { other } else { entry }
-    if first.appeal?.rejected is not none or second.report.is_beside_appeal {
+    if first.appeal?.rejected is not none or second.report.had_close_appeal {
       fail already_reported()
     }
   }
@@ -91,7 +91,7 @@ fn check_close_matches(before: State, after: State, edit tx: Tx) {
   none_repeat = after.matches.all_changes(before.matches, (id, was, now) => match (was, now) {
     // A new match is already in `after`, so it's counted as one repeat of itself.
     (none, some(new)) => after.count_repeats(new.report) <= 1
-      and new.report.is_beside_appeal == after.has_close_match(new.report, :appealed)
+      and new.report.had_close_appeal == after.has_close_match(new.report, :appealed)
     (some(earlier), some(entry)) if earlier.status() is :rejected => entry.status() is :rejected
       or after.close_matches(entry.report, :confirmed).keys().all(other => other == id)
     _ => true
@@ -115,5 +115,5 @@ fn check_close_matches(before: State, after: State, edit tx: Tx) {
 // Whether two close matches, in the order reported, must have been saved before the 5-minute rule.
 fn plainly_predate_rule(first: Match, second: Match) -> Bool {
   was_revived = first.appeal is some(appeal) and appeal.rejected is not none
-  not was_revived and not second.report.is_beside_appeal
+  not was_revived and not second.report.had_close_appeal
 }
