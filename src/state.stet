@@ -127,9 +127,11 @@ pub fn State.add_report(
 pub fn State.add_answer(edit self, edit tx: Tx, id: Str, verdict: Verdict) {
   var entry = error.found(@matches.get(id))
   entry.add_answer(Answer { verdict, act: act_of(tx) })
-  if entry.status() is :confirmed { @refuse_second_count(id, entry) }
-  @matches.put(id, entry)
-  if entry.status() is :confirmed { @revise(edit tx, id, entry.report, :confirmed) }
+  if entry.status() is :confirmed {
+    @count_match(edit tx, id, entry, :confirmed)
+  } else {
+    @matches.put(id, entry)
+  }
 }
 
 pub fn State.add_appeal(edit self, edit tx: Tx, id: Str, reason: Reason, time_to_reply: Duration) {
@@ -158,9 +160,7 @@ pub fn State.uphold(edit self, edit tx: Tx, id: Str, reason: Reason) {
 
   var entry = error.found(@matches.get(id))
   entry.uphold(ruling_of(tx, reason))
-  @refuse_second_count(id, entry)
-  @matches.put(id, entry)
-  @revise(edit tx, id, entry.report, :upheld)
+  @count_match(edit tx, id, entry, :upheld)
 }
 
 pub fn State.void(edit self, edit tx: Tx, id: Str, reason: Reason) {
@@ -173,6 +173,14 @@ pub fn State.void(edit self, edit tx: Tx, id: Str, reason: Reason) {
   if has_counted { @revise(edit tx, id, entry.report, :voided) }
 }
 
+// Saves a match that has just been agreed or upheld, and makes it count.
+fn State.count_match(edit self, edit tx: Tx, id: Str, entry: Match, cause: Cause) {
+  @refuse_second_count(id, entry)
+  @matches.put(id, entry)
+  @revise(edit tx, id, entry.report, cause)
+}
+
+// Slots a match into the history or takes it out, and records what that did to the ratings.
 fn State.revise(edit self, edit tx: Tx, match_id: Str, report: Report, cause: Cause) {
   slot: Slot = (report.played_at, match_id)
   spec was = @history
