@@ -1,5 +1,5 @@
 // The stored data, and the rules that every change to it has to follow.
-part state/close_matches
+part state/commands, state/close_matches, proofs/state
 
 import error
 import unicode
@@ -78,14 +78,6 @@ pub State is store.Tables
 
 pub const database = saved_state.Database<State>.new()
 
-pub fn name_is_taken() -> error.Error { error.conflict("That name is taken.", code: "taken") }
-
-pub fn State.add_player(edit self, id: Str, name: Str) {
-  player = Player { name }
-  if @players.has_conflict(id, player) { fail name_is_taken() }
-  @players.insert(id, player)
-}
-
 pub fn State.player_id(self, name: Str) -> Text? {
   (id, _) = try @players.find(it => it.name, unicode.name_key(name))
   id
@@ -97,109 +89,7 @@ pub fn State.name_of(self, player_id: Str) -> Text {
 
 pub fn State.names_of(self, side: [Text]) -> List<Text> { side.map(id => @name_of(id)) }
 
-const max_daily_reports = 200
-
-// Returns the new match's id.
-pub fn State.add_report(
-  edit self,
-  edit tx: Tx,
-  lineup: Lineup,
-  games: Games,
-  played_at: Moment,
-) -> Text {
-  var entry = Match(Report { lineup, games, played_at, reported: act_of(tx) })
-  own_reports = @matches.all_by(it => it.reporter).under(tx.user_id)
-  if own_reports.after((tx.user_id, tx.now - 24h)).count() >= max_daily_reports {
-    fail error.new(
-      429,
-      "You can report {max_daily_reports} matches a day.",
-      code: "too_many_reports",
-    )
-  }
-
-  @refuse_repeat(entry.report)
-  entry.report.had_close_appeal = @has_close_match(entry.report, :appealed)
-  id = tx.new_id()
-  @matches.insert(id, entry)
-  id
-}
-
-pub fn State.add_answer(edit self, edit tx: Tx, id: Str, verdict: Verdict) {
-  var entry = error.found(@matches.get(id))
-  entry.add_answer(Answer { verdict, act: act_of(tx) })
-  if entry.status() is :confirmed {
-    @count_match(edit tx, id, entry, :confirmed)
-  } else {
-    @matches.put(id, entry)
-  }
-}
-
-pub fn State.add_appeal(edit self, edit tx: Tx, id: Str, reason: Reason, time_to_reply: Duration) {
-  // It appeals that match, and changes no other, nor anyone's rating.
-  claim if succeeds { @matches.row(id)?.status() == :appealed }
-  claim @matches.differs_only_at(old @matches, id)
-  claim identical(self, State { ..old self, matches: @matches })
-
-  var entry = error.found(@matches.get(id))
-  was_rejected = entry.status() is :rejected
-  entry.add_appeal(act_of(tx), reason, time_to_reply)
-  if was_rejected { @refuse_revived_repeat(entry.report) }
-  @matches.put(id, entry)
-}
-
-pub fn State.add_objection(edit self, edit tx: Tx, id: Str, reason: Reason) {
-  var entry = error.found(@matches.get(id))
-  entry.add_objection(act_of(tx), reason)
-  @matches.put(id, entry)
-}
-
 pub const referee_role = 1
-
-pub fn State.uphold(edit self, edit tx: Tx, id: Str, reason: Reason) {
-  require tx.role >= referee_role
-
-  var entry = error.found(@matches.get(id))
-  entry.uphold(ruling_of(tx, reason))
-  @count_match(edit tx, id, entry, :upheld)
-}
-
-pub fn State.void(edit self, edit tx: Tx, id: Str, reason: Reason) {
-  require tx.role >= referee_role
-
-  var entry = error.found(@matches.get(id))
-  has_counted = entry.status() is :confirmed
-  entry.void(ruling_of(tx, reason))
-  @matches.put(id, entry)
-  if has_counted { @revise(edit tx, id, entry.report, :voided) }
-}
-
-// Saves a match that has just been agreed or upheld, and makes it count.
-fn State.count_match(edit self, edit tx: Tx, id: Str, entry: Match, cause: Cause) {
-  @refuse_second_count(id, entry)
-  @matches.put(id, entry)
-  @revise(edit tx, id, entry.report, cause)
-}
-
-// Slots a match into the history or takes it out, and records what that did to the ratings.
-fn State.revise(edit self, edit tx: Tx, match_id: Str, report: Report, cause: Cause) {
-  slot: Slot = (report.played_at, match_id)
-  spec was = @history
-  ripple = match cause {
-    :confirmed | :upheld => @history.insert(slot, report.lineup)
-    :voided => @history.remove(slot)
-  }
-
-  spec rewrite = Rewrite { start: slot, was, now: @history }
-  traced = Trace(report.lineup, ripple, @history, proof_only(rewrite))
-  @revisions.insert(tx.new_id(), Revision { match_id, cause, at: tx.now, traced })
-}
-
-fn act_of(tx: Tx) -> Act { Act { by: tx.user_id, at: tx.now } }
-
-fn ruling_of(tx: Tx, reason: Reason) -> Ruling {
-  referee = tx.members.get(tx.user_id) else panic("a referee has an account")
-  Ruling { referee_name: referee.name, at: tx.now, reason }
-}
 
 pub State is saved_state.Stored {
   keeps_members = true
@@ -517,53 +407,4 @@ fn State.has_revision_for(self, difference: Difference, before: State) -> Bool {
     and traced.effects.size == gains.size
     and Map.of(traced.effects, effect => (effect.player, effect.after - effect.before)) == gains
     and traced.effects.all(effect => effect.after == @history.rating(effect.player))
-}
-
-spec fn State.leaves_a_trace(self, before: State) -> Bool {
-  @history.rows.entries() == before.history.rows.entries() or any id: Text {
-    before.revisions.row(id) is none and @revisions.row(id) is not none
-  }
-}
-
-spec fn State.adds_only_a_true_revision(self, before: State, now: Moment) -> Bool {
-  every id: Text {
-    if before.revisions.row(id) is none and @revisions.row(id) is some(revision) {
-      @revisions.differs_only_at(before.revisions, id)
-        and revision.at == now
-        and revision.describes(before, self)
-    }
-  }
-}
-
-// Whether its match is the only one that began or ceased to count, and its trace is what followed.
-spec fn Revision.describes(self, before: State, after: State) -> Bool {
-  entry = after.matches.row(@match_id) else return false
-  start: Slot = (entry.report.played_at, @match_id)
-  rewrite = Rewrite { start, was: before.history, now: after.history }
-  (before.history.lineup_at(start) is none) == (@cause is not :voided)
-    and (after.history.lineup_at(start) is none) == (@cause is :voided)
-    and (@cause is :voided or (@cause is :upheld) == (entry.upholding is not none))
-    and rewrite.is_sound()
-    and @traced.explains(rewrite)
-}
-
-spec fn State.rates_just_confirmed_matches(self) -> Bool {
-  every slot: Slot { @history.lineup_at(slot) == @confirmed_at(slot) }
-}
-
-spec fn State.confirmed_at(self, slot: Slot) -> Lineup? {
-  Match { report, answer, upholding, voiding, .. } = try @matches.row(slot.1)
-  counts = (answer?.verdict == :confirmed or upholding is not none) and voiding is none
-  if counts and report.played_at == slot.0 { report.lineup } else { none }
-}
-
-pub proof fn waiting_for_names_who_holds_it_up(entry: Match) {
-  claim (entry.waiting_for() is not none) == (entry.status() is :pending | :appealed)
-  claim if entry.waiting_for() is some(ids) {
-    ids == entry.report.lineup.players().filter(id => is_awaited(entry, id))
-  }
-}
-
-pub proof fn a_new_ladder_is_right() {
-  claim State {}.history.is_sound() and State {}.rates_just_confirmed_matches()
 }
