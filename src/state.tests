@@ -27,7 +27,7 @@ fn doubles() -> Report {
     lineup: Lineup { winners: ["ann", "bo"], losers: ["cy", "di"] },
     games: [(11, 7)],
     played_at: Moment.epoch(),
-    reported: Act { by: "ann", at: Moment.epoch() },
+    reported: act_by("ann"),
   }
 }
 
@@ -39,7 +39,7 @@ fn with_players() -> State {
 
 // Di has confirmed it, so it only needs Cy's word.
 fn awaiting_cy(take report: Report) -> Match {
-  Match { report, early_confirmations: [Act { by: "di", at: Moment.epoch() }] }
+  Match { report, early_confirmations: [act_by("di")] }
 }
 
 fn with_match(take entry: Match) -> State {
@@ -54,7 +54,7 @@ test "a report comes from one of its players, and never changes" {
   expect is_allowed(with_players(), "ann", state => state.matches.put("m", Match(doubles())))
   expect not is_allowed(with_players(), "cy", state => state.matches.put("m", Match(doubles())))
 
-  hearsay = Report { ..doubles(), reported: Act { by: "ed", at: Moment.epoch() } }
+  hearsay = doubles_reported_by("ed")
   expect not is_allowed(with_players(), "ed", state => state.matches.put("m", Match {
     report: hearsay,
   }))
@@ -107,7 +107,7 @@ test "a player can report 200 matches in 24 hours" {
 
 // Answers the match with none of the checks that a route makes.
 fn force_answer(edit state: State, by: Str, verdict: Verdict) {
-  answer = Answer { verdict, act: Act { by, at: Moment.epoch() } }
+  answer = Answer { verdict, act: act_by(by) }
   _ = state.matches.update("m", entry => { entry.answer = answer })
 }
 
@@ -138,14 +138,10 @@ test "a match is answered once, by one of its players" {
 }
 
 fn force_early_confirmation(edit state: State, by: Str) {
-  _ = state.matches.update("m", entry => {
-    entry.early_confirmations.push(Act { by, at: Moment.epoch() })
-  })
+  _ = state.matches.update("m", entry => entry.early_confirmations.push(act_by(by)))
 }
 
-fn doubles_reported_by(by: Str) -> Report {
-  Report { ..doubles(), reported: Act { by, at: Moment.epoch() } }
-}
+fn doubles_reported_by(by: Str) -> Report { Report { ..doubles(), reported: act_by(by) } }
 
 test "a confirmation comes from a player who may give it, and stays" {
   rule = "a confirmation comes from a player who may give it, and stays"
@@ -362,45 +358,47 @@ test "a confirmation is no agreement once its player has rejected or objected" {
   }
 }
 
-fn ruling_at(at: Moment) -> Ruling { Ruling { referee_name: "ref", at, reason: "it was seen" } }
+fn ruling_for(reason: Reason) -> Ruling {
+  Ruling { referee_name: "ref", at: Moment.epoch(), reason }
+}
 
 fn set_upholding(edit state: State, upholding: Ruling?) {
   _ = state.matches.update("m", entry => { entry.upholding = upholding })
 }
 
 fn force_uphold(edit state: State, cause: Cause = :upheld) {
-  set_upholding(edit state, ruling_at(Moment.epoch()))
+  set_upholding(edit state, ruling_for("it was seen"))
   force_revise(edit state, cause)
 }
 
-fn rule_against_referee(before: State, make_edit: fn(edit State)) -> Text? {
+fn rule_broken_by_referee(before: State, make_edit: fn(edit State)) -> Text? {
   broken_rule(before, "ref", make_edit, referee_role)
 }
 
 const fair_upholding = "only a referee upholds an appeal, once it's due, and that stays"
 
 test "only a referee upholds an appeal, once everyone it's waiting for has objected" {
-  expect rule_against_referee(with_pending_match(), state => force_uphold(edit state))
+  expect rule_broken_by_referee(with_pending_match(), state => force_uphold(edit state))
     == fair_upholding
 
   var before = with_appeal()
   for player in ["cy", "di"] {
-    expect rule_against_referee(before, state => force_uphold(edit state)) == fair_upholding
+    expect rule_broken_by_referee(before, state => force_uphold(edit state)) == fair_upholding
     force_reply(edit before, player, objection)
   }
 
-  expect rule_against_referee(before, state => force_uphold(edit state)) is none
+  expect rule_broken_by_referee(before, state => force_uphold(edit state)) is none
   expect broken_rule(before, "ann", state => force_uphold(edit state)) == fair_upholding
-  expect rule_against_referee(before, state => force_uphold(edit state, :confirmed))
+  expect rule_broken_by_referee(before, state => force_uphold(edit state, :confirmed))
     == true_revision
 
   var withdrawn = copy before
   force_answer(edit withdrawn, "ann", :rejected)
-  expect rule_against_referee(withdrawn, state => force_uphold(edit state)) == fair_upholding
+  expect rule_broken_by_referee(withdrawn, state => force_uphold(edit state)) == fair_upholding
 
   force_uphold(edit before)
-  for altered in [some(Ruling { ..ruling_at(Moment.epoch()), reason: "a guess" }), none] {
-    expect rule_against_referee(before, state => set_upholding(edit state, altered))
+  for altered in [some(ruling_for("a guess")), none] {
+    expect rule_broken_by_referee(before, state => set_upholding(edit state, altered))
       == fair_upholding
   }
 }
@@ -409,14 +407,14 @@ test "an appeal that nobody answers can be upheld from the very moment of reply_
   for (time_left, is_due) in [(1us, false), (0s, true)] {
     var before = with_appeal()
     edit_appeal(edit before, appeal => { appeal.reply_by = Moment.epoch() + time_left })
-    expect rule_against_referee(before, state => force_uphold(edit state))
+    expect rule_broken_by_referee(before, state => force_uphold(edit state))
       == if is_due { none } else { fair_upholding }
 
     var entry = before.matches.get("m") else never
     if is_due {
-      expect entry.uphold(ruling_at(Moment.epoch())) succeeds
+      expect entry.uphold(ruling_for("it was seen")) succeeds
     } else {
-      expect entry.uphold(ruling_at(Moment.epoch())) fails error.Error { status: 409, .. }
+      expect entry.uphold(ruling_for("it was seen")) fails error.Error { status: 409, .. }
     }
   }
 }
@@ -448,7 +446,7 @@ test "of two close matches only one counts, unless they're plainly older than th
 
   rule = if is_refused { some("a match that both sides report counts once") } else { none }
   expect broken_rule(before, "cy", state => force_confirm(edit state, "cy")) == rule
-  expect rule_against_referee(before, state => force_uphold(edit state)) == rule
+  expect rule_broken_by_referee(before, state => force_uphold(edit state)) == rule
 
   var state = copy before, tx = saved_state.fake_tx("cy", Moment.epoch())
   if is_refused {
@@ -462,7 +460,7 @@ test "of two close matches only one counts, unless they're plainly older than th
 test "a loser is only overruled by a referee, after objecting or running out of time" {
   var state = with_appeal()
   force_reply(edit state, "di", objection)
-  set_upholding(edit state, ruling_at(Moment.epoch()))
+  set_upholding(edit state, ruling_for("it was seen"))
   entry = state.matches.get("m") else never
   for (loser, delay, role, is_fair) in [
     ("di", 0s, referee_role, true),
@@ -481,7 +479,7 @@ fn set_voiding(edit state: State, voiding: Ruling?) {
 
 test "only a referee voids a match, and it stays void" {
   var before = with_pending_match()
-  voiding = Ruling { referee_name: "ref", at: Moment.epoch(), reason: "never played" }
+  voiding = ruling_for("never played")
   expect is_allowed(before, "ref", state => set_voiding(edit state, voiding), referee_role)
   expect not is_allowed(before, "cy", state => set_voiding(edit state, voiding))
 
@@ -532,7 +530,7 @@ fn with_later_match() -> State {
 }
 
 // Confirms the doubles, and alters the revision before it's saved.
-fn rule_against(alter: fn(edit Revision)) -> Text? {
+fn rule_broken_by_altering(alter: fn(edit Revision)) -> Text? {
   broken_rule(with_later_match(), "cy", state => {
     confirm_under(edit state, "m", "1")
     _ = state.revisions.update("1", alter)
@@ -540,19 +538,19 @@ fn rule_against(alter: fn(edit Revision)) -> Text? {
 }
 
 test "a revision names the right match, and just the ratings that changed" {
-  expect rule_against(revision => { expect revision.traced.effects.size == 5 }) is none
-  expect rule_against(revision => { revision.match_id = "n" }) == true_revision
-  expect rule_against(revision => { revision.cause = :voided }) == true_revision
-  expect rule_against(revision => { revision.cause = :upheld }) == true_revision
+  expect rule_broken_by_altering(it => { expect it.traced.effects.size == 5 }) is none
+  expect rule_broken_by_altering(it => { it.match_id = "n" }) == true_revision
+  expect rule_broken_by_altering(it => { it.cause = :voided }) == true_revision
+  expect rule_broken_by_altering(it => { it.cause = :upheld }) == true_revision
   for at in 0..5 {
-    expect rule_against(revision => { _ = revision.traced.effects.remove(at) }) == true_revision
-    expect rule_against(revision => { revision.traced.effects[at].before += 1 }) == true_revision
-    expect rule_against(revision => { revision.traced.effects[at].after += 1 }) == true_revision
+    expect rule_broken_by_altering(it => { _ = it.traced.effects.remove(at) }) == true_revision
+    expect rule_broken_by_altering(it => { it.traced.effects[at].before += 1 }) == true_revision
+    expect rule_broken_by_altering(it => { it.traced.effects[at].after += 1 }) == true_revision
   }
 
   for (player, after) in [("flo", 1500), ("flo", 1501), ("ann", 1516)] {
     extra = tracing.Effect { player, before: 1500, after, link: none }
-    expect rule_against(revision => revision.traced.effects.push(extra)) == true_revision
+    expect rule_broken_by_altering(it => it.traced.effects.push(extra)) == true_revision
   }
 }
 
@@ -585,8 +583,8 @@ test "each edit to the history has one revision, and nothing else has any" {
     state.revisions.insert("2", state.revisions.get("1") else never)
   }) == true_revision
 
-  expect broken_rule(ladder, "ref", role: referee_role, make_edit: state => {
-    set_voiding(edit state, Ruling { referee_name: "ref", at: Moment.epoch(), reason: "a joke" })
+  expect rule_broken_by_referee(ladder, state => {
+    set_voiding(edit state, ruling_for("a joke"))
     _ = state.history.remove(slot_of_match)
   }) == true_revision
 }
