@@ -4,6 +4,7 @@ import json { Json }
 import settings
 import system
 import server/http { Anyone, Created, Request, Response, SignedIn, Staff }
+import server/store
 import server/verbs { Verbs }
 import ./elo { Lineup }
 import ./matches { Act, Appeal, Games, Match, Reason, Ruling, Status, Verdict }
@@ -109,31 +110,50 @@ data MatchQuery is http.Query {
   limit: PageSize = 50,
 }
 
+// What a query asks for, with ids in place of names.
+data Filter { player: Text?, waiting_for: Text?, status: Status? }
+
 fn list(_: Anyone, request: Request, query: MatchQuery) -> Page<MatchView> {
   database.read(request, state => {
-    player = query.player.map(name => error.found(state.player_id(name)))
-    page = if query.waiting_for is some(name) {
-      held_up = state.matches.all_with_key(it => it.waiting_for, error.found(state.player_id(name)))
-      held_up.reversed().page(query.from, query.limit, (id, entry) => {
-        if player is some(player_id) and not entry.report.lineup.has(player_id) { return none }
-        if query.status is some(status) and entry.status() != status { return none }
-        view(state, id)
-      })
-    } else if player is some(player_id) {
-      theirs = state.matches.all_with_key(it => it.player, player_id)
-      theirs.reversed().page(query.from, query.limit, (id, entry) => {
-        if query.status is some(status) and entry.status() != status { return none }
-        view(state, id)
-      })
-    } else if query.status is some(status) {
-      with_status = state.matches.all_with_key(it => it.status, status.name)
-      with_status.reversed().page(query.from, query.limit, (id, _) => view(state, id))
-    } else {
-      state.matches.all().reversed().page(query.from, query.limit, (id, _) => view(state, id))
+    filter = Filter {
+      player: query.player.map(name => error.found(state.player_id(name))),
+      waiting_for: query.waiting_for.map(name => error.found(state.player_id(name))),
+      status: query.status,
     }
 
-    paging.reply(page)
+    match take filter.candidates(state) {
+      some(indexed) => page_of(state, indexed, filter, query)
+      none => page_of(state, state.matches.all(), filter, query)
+    }
   })
+}
+
+type Walk<Order: store.Order<Text, Match, store.InMemory>> =
+  store.Iter<Text, Match, store.InMemory, Order>
+
+// The matches that pass the filter's narrowest part, from its index. It's none for an empty filter.
+fn Filter.candidates(self, state: State) -> Walk<store.ByIndex<Text>>? {
+  if @waiting_for is some(id) { return state.matches.all_with_key(it => it.waiting_for, id) }
+  if @player is some(id) { return state.matches.all_with_key(it => it.player, id) }
+  state.matches.all_with_key(it => it.status, (try @status).name)
+}
+
+// `waiting_for` needs no test, since it always chooses the candidates.
+fn Filter.keeps(self, candidate: Match) -> Bool {
+  if @player is some(id) and not candidate.report.lineup.has(id) { return false }
+  @status is none or @status == candidate.status()
+}
+
+fn page_of<Order: store.Order<Text, Match, store.InMemory>>(
+  state: State,
+  take candidates: Walk<Order>,
+  filter: Filter,
+  query: MatchQuery,
+) -> Page<MatchView> {
+  paging.reply(candidates.reversed().page(query.from, query.limit, (id, entry) => {
+    if not filter.keeps(entry) { return none }
+    view(state, id)
+  }))
 }
 
 data NewMatch is Json { winners: List<Text>, losers: List<Text>, games: Games, played_at: Moment }
