@@ -7,7 +7,7 @@ import server/http { Anyone, Created, Request, Response, SignedIn, Staff }
 import server/store
 import server/verbs { Verbs }
 import ./elo { Lineup }
-import ./matches { Act, Appeal, Games, Match, Reason, Ruling, Status, Verdict }
+import ./matches { Act, Appeal, Games, Match, Reason, Ruling, Status }
 import ./paging { Page, PageSize }
 import ./state { database, State }
 
@@ -184,7 +184,10 @@ fn player_ids(state: State, field: Str, names: [Text]) -> List<Text> {
 
 data NoFields is Json {}
 
-// A confirmation or a rejection takes nothing, so its body has to be empty or an empty object.
+// A confirmation's or a rejection's body has to be empty or an empty object. Their handlers take it
+// twice because neither input is enough: `as_json` refuses what any other route would, in the same
+// words, but that includes an empty body, which only the bytes show. `request.has_body()` can't
+// stand in for them, since it's true of an empty body that's sent in chunks.
 fn check_empty(body: http.Body, as_json: http.Later<NoFields>) {
   if not body.bytes.is_empty() { _ = as_json.read() }
 }
@@ -197,7 +200,10 @@ fn confirm(
   as_json: http.Later<NoFields>,
 ) -> Response {
   check_empty(body, as_json)
-  give_verdict(caller, request, id, :confirmed)
+  database.write(request, caller, (state, tx) => {
+    state.confirm(edit tx, id)
+    http.json_of(200, view(state, id))
+  })
 }
 
 fn reject(
@@ -208,12 +214,8 @@ fn reject(
   as_json: http.Later<NoFields>,
 ) -> Response {
   check_empty(body, as_json)
-  give_verdict(caller, request, id, :rejected)
-}
-
-fn give_verdict(caller: SignedIn<Text>, request: Request, id: Str, verdict: Verdict) -> Response {
   database.write(request, caller, (state, tx) => {
-    state.add_answer(edit tx, id, verdict)
+    state.reject(edit tx, id)
     http.json_of(200, view(state, id))
   })
 }

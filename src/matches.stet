@@ -136,15 +136,8 @@ pub fn Match.new(take report: Report) -> Match {
   Match { report }
 }
 
-pub fn Match.add_answer(edit self, take answer: Answer) {
-  @report.check_played(answer.act.by)
-  match answer.verdict {
-    :confirmed => @confirm(answer.act)
-    :rejected => @reject(answer.act)
-  }
-}
-
-fn Match.confirm(edit self, take act: Act) {
+pub fn Match.confirm(edit self, take act: Act) {
+  @report.check_played(act.by)
   is_awaited = @status() is :appealed and @needs_word_of(act.by)
   if not (is_awaited or @report.may_confirm(act.by)) {
     fail error.forbidden("The other side has to confirm this match.", code: "not_an_opponent")
@@ -166,7 +159,8 @@ fn Match.confirm(edit self, take act: Act) {
 
 // Any player may reject a pending match, which is also how its reporter takes back a mistake.
 // Once it's appealed, only the reporter may.
-fn Match.reject(edit self, take act: Act) {
+pub fn Match.reject(edit self, take act: Act) {
+  @report.check_played(act.by)
   is_withdrawal = @status() is :appealed and act.by == @report.reported.by
   if @status() is not :pending and not is_withdrawal { fail already(@status()) }
   @answer = Answer { verdict: :rejected, act }

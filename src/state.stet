@@ -9,7 +9,7 @@ import server/saved_state { Tx }
 import server/store
 import ./elo { Lineup }
 import ./history { History, Rewrite, Slot }
-import ./matches { Act, Answer, Appeal, Games, Match, Reason, Report, Ruling, Status, Verdict }
+import ./matches { Act, Answer, Appeal, Games, Match, Reason, Report, Ruling, Status }
 import ./tracing { Trace }
 
 pub data Player { name: Text }

@@ -57,7 +57,7 @@ fn ruling_for(reason: Reason) -> Ruling {
 // ## Edits
 // Those that force or set something edit the match "m", with none of a route's checks.
 
-fn force_answer(edit state: State, by: Str, verdict: Verdict) {
+fn force_answer(edit state: State, by: Str, verdict: matches.Verdict) {
   answer = Answer { verdict, act: act_by(by) }
   _ = state.matches.update("m", entry => { entry.answer = answer })
 }
@@ -105,7 +105,7 @@ fn set_voiding(edit state: State, voiding: Ruling?) {
 // Confirms the match as a route would, and then saves its revision under another id.
 fn confirm_under(edit state: State, match_id: Str, revision_id: Str) {
   var tx = saved_state.fake_tx("cy", Moment.epoch())
-  state.add_answer(edit tx, match_id, :confirmed)
+  state.confirm(edit tx, match_id)
   for (id, revision) in state.revisions.all_with_key(it => it.match_id, match_id).to_list() {
     state.revisions.remove(id)
     state.revisions.insert(revision_id, revision)

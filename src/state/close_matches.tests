@@ -45,10 +45,7 @@ fn with_counted_rival(rival_id: Str, gap: Duration, revived: [Str], marked: Str)
   var state = with_players()
   for (id, played_at) in [("m", Moment.epoch()), (rival_id, Moment.epoch() - gap)] {
     var entry = awaiting_cy(Report { ..doubles(), played_at, had_close_appeal: id == marked })
-    if revived.has(id) {
-      entry.add_answer(Answer { verdict: :rejected, act: act_by("cy") })
-    }
-
+    if revived.has(id) { entry.reject(act_by("cy")) }
     entry.add_appeal(act_by("ann"), "we won", 0s)
     state.matches.put(id, entry)
   }
@@ -70,8 +67,8 @@ test "of two close matches only one counts, unless they're plainly older than th
 
   var state = copy before, tx = saved_state.fake_tx("cy", Moment.epoch())
   if is_refused {
-    expect state.add_answer(edit tx, "m", :confirmed) fails error.Error { status: 409, .. }
+    expect state.confirm(edit tx, "m") fails error.Error { status: 409, .. }
   } else {
-    expect state.add_answer(edit tx, "m", :confirmed) succeeds
+    expect state.confirm(edit tx, "m") succeeds
   }
 }

@@ -41,14 +41,20 @@ pub fn State.add_report(
   id
 }
 
-pub fn State.add_answer(edit self, edit tx: Tx, id: Str, verdict: Verdict) {
+pub fn State.confirm(edit self, edit tx: Tx, id: Str) {
   var entry = error.found(@matches.get(id))
-  entry.add_answer(Answer { verdict, act: act_of(tx) })
+  entry.confirm(act_of(tx))
   if entry.status() is :confirmed {
     @count_match(edit tx, id, entry, :confirmed)
   } else {
     @matches.put(id, entry)
   }
+}
+
+pub fn State.reject(edit self, edit tx: Tx, id: Str) {
+  var entry = error.found(@matches.get(id))
+  entry.reject(act_of(tx))
+  @matches.put(id, entry)
 }
 
 pub fn State.add_appeal(edit self, edit tx: Tx, id: Str, reason: Reason, time_to_reply: Duration) {

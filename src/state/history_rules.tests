@@ -1,6 +1,6 @@
 test "a revision is never changed or removed" {
   var before = with_pending_match(), tx = saved_state.fake_tx("cy", Moment.epoch())
-  before.add_answer(edit tx, "m", :confirmed)
+  before.confirm(edit tx, "m")
   id = before.revisions.all().keys()[0]
   expect not is_allowed(before, "cy", state => state.revisions.remove(id))
   expect not is_allowed(before, "cy", state => {
