@@ -1,40 +1,6 @@
 // A table tennis ladder, whose Elo ratings allow for results that are reported late or voided.
 //
-// What must never happen, and what stops it:
-// - A rating differs from a full replay of the confirmed matches. history.stet proves that of each
-//   edit, and `State.rules` of every route.
-// - A match makes or destroys points. The claims in elo.stet rule that out.
-// - A match counts as the loss of someone who hasn't agreed, unless a referee upheld it after
-//   they'd objected or `reply_by` had come. `State.rules` refuses that, whichever route tries.
-// - A player upholds or voids a match, or its report, a confirmation, a rejection, its appeal, an
-//   objection or a ruling is altered or lost. `State.rules` refuses those too.
-// - One match counts twice. `State.rules` refuses a new one if its players already have a match
-//   less than 5 minutes from it that's pending, confirmed, or appealed with the same winners. If
-//   that one is confirmed, it refuses the appeal of a rejected match too, and lets no other begin
-//   to count, unless the pair is plainly older than the rule.
-// - An appeal keeps out a report that other players won. Only appeals with the same winners are
-//   searched, which main.tests compares with a plain ladder.
-// - A match that doesn't count holds off an appeal. Only confirmed ones are searched, which
-//   main.tests compares with a plain ladder.
-// - An appeal changes another match, or a rating. See the claims of `State.add_appeal`.
-// - A confirmation or a rejection succeeds while ignoring its body. Each refuses any but an empty
-//   one, and main.tests sends stray fields to every route that writes to a match.
-// - A retired referee changes something. Their account is disabled before any request is served,
-//   and package.stet lets no code enable it or free its name.
-// - Another spelling of a name misses its account, or gets a new one. accounts.stet looks up each
-//   name that it's given, and main.tests tries every letter whose capitals are awkward.
-// - Someone is ranked twice, out of place or with too few recent opponents, or is left out with
-//   enough. See the claims in ranking.stet and ranking_routes.stet.
-// - Matches played at the same moment are rated out of the order reported. Their ids order them,
-//   and `State.rules` refuses an id that sorts before an earlier one.
-// - A rating changes with no trace, or a false one. `State.rules` refuses an edit to the history
-//   unless a revision names its match and the changed ratings. That's also proved of every route,
-//   and so are the chains, by the claims in tracing.stet.
-// - An edit replays a match that it didn't affect. See the claims of `History.insert` and `remove`.
-// - A confirmation, a ruling or a ranking is refused because the history is long. Those routes have
-//   higher limits than the rest, and a ranking holds one match at a time, which leaves the memory
-//   for a replay. main.tests and slow/long_history.py try them together.
-
+// NOTES.md has the rules that must always hold, and AGENTS.md says what enforces each of them.
 import cores
 import settings
 import system
