@@ -27,11 +27,10 @@
 - If several saved accounts have one name, a spelling that reached none of them before logs in as the player, or else as the first referee to be added. `REFEREE_NAME` adds nobody with that name.
 
 ### Reports and answers
-- Every match is public, even if it's pending, rejected or voided, and so is the reason for an appeal, an objection or a ruling.
+- The reason for an appeal, an objection or a ruling is public, as its match is.
 - A result can't be reported for a time after the server's clock, or before year 1.
 - A match has 1 to 99 games, of 0 to 999 points a side. No game is drawn, and the winners win most of them. Games needn't be to 11, and the margin doesn't affect the points.
 - A player can report 200 matches in any 24 hours. Appeals don't count toward that.
-- A report only repeats a match with exactly the same players, so someone can have two matches at once with different ones.
 - To correct a match, reject or void it and report it again. That makes a new match, which needs its own confirmations.
 - In doubles, one winner's word is enough unless the other disputes it, so the other can gain points without agreeing.
 - A confirmation's or rejection's body is read as JSON whatever its `Content-Type`, and one that's only spaces gets 400 `bad_request`.
