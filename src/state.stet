@@ -94,8 +94,7 @@ pub const referee_role = 1
 pub State is saved_state.Stored {
   keeps_members = true
 
-  // A change that breaks any of these saves nothing. Each group has a file in state/. The checks
-  // are `inline`, since proving them of every route otherwise takes about three times as long.
+  // A change that breaks any of these saves nothing. Each group has a file in state/.
   fn rules(before: State, after: State, edit tx: Tx) {
     // A new table won't compile until it's listed here.
     State { players: _, matches: _, history: _, revisions: _ } = after

@@ -44,7 +44,7 @@ fn is_agreed(entry: Match) -> Bool {
 
 // ## The rules
 
-inline fn check_answers(before: State, after: State, edit tx: Tx) {
+fn check_answers(before: State, after: State, edit tx: Tx) {
   answers_are_fair = after.matches.all_changes(before.matches, (_, was, now) => {
     was?.answer == now?.answer
       or (was is some(earlier) and now is some(entry) and is_fair_answer(earlier, entry, tx))
@@ -67,7 +67,7 @@ fn is_fair_answer(was: Match, now: Match, tx: Tx) -> Bool {
   }
 }
 
-inline fn check_appeals(before: State, after: State, edit tx: Tx) {
+fn check_appeals(before: State, after: State, edit tx: Tx) {
   appeals_are_fair = after.matches.all_changes(before.matches, (_, was, now) => {
     if was?.appeal == now?.appeal { return true }
     (some(earlier), some(entry)) = (was, now) else return false
@@ -103,7 +103,7 @@ fn is_fair_reply(was: Match, now: Match, tx: Tx) -> Bool {
     and (reply.kind is :confirmation or may_object)
 }
 
-inline fn check_confirmations(before: State, after: State, edit tx: Tx) {
+fn check_confirmations(before: State, after: State, edit tx: Tx) {
   confirmations_are_fair = after.matches.all_changes(before.matches, (_, was, now) => {
     (was?.confirmations() else []) == (now?.confirmations() else [])
       or (was is some(earlier)
@@ -130,7 +130,7 @@ fn may_confirm(entry: Match, user_id: Str) -> Bool {
 }
 
 // A match that already counts is left alone, since one opponent's word used to be enough.
-inline fn check_agreement(before: State, after: State, edit tx: Tx) {
+fn check_agreement(before: State, after: State, edit tx: Tx) {
   all_have_agreed = after.matches.all_changes(before.matches, (_, was, now) => {
     entry = now else return true
     match entry.status() {

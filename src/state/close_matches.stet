@@ -87,7 +87,7 @@ fn State.refuse_second_count(self, id: Str, entry: Match) {
 // These check the refusals above, so don't merge them with those.
 
 // Only new and revived matches are tested, since close pairs used to be allowed.
-inline fn check_none_repeat(before: State, after: State, edit tx: Tx) {
+fn check_none_repeat(before: State, after: State, edit tx: Tx) {
   none_repeat = after.matches.all_changes(before.matches, (id, was, now) => match (was, now) {
     // A new match is already in `after`, so it's counted as one repeat of itself.
     (none, some(new)) => after.count_repeats(new.report) <= 1
@@ -100,7 +100,7 @@ inline fn check_none_repeat(before: State, after: State, edit tx: Tx) {
   tx.guard_rule("a new or revived match doesn't repeat another", none_repeat)
 }
 
-inline fn check_none_count_twice(before: State, after: State, edit tx: Tx) {
+fn check_none_count_twice(before: State, after: State, edit tx: Tx) {
   none_count_twice = after.matches.all_changes(before.matches, (id, was, now) => {
     entry = now else return true
     if was?.status() == :confirmed or entry.status() is not :confirmed { return true }

@@ -1,7 +1,7 @@
 // The store's rules on the history and its revisions.
 part of state
 
-inline fn check_revisions_stay(before: State, after: State, edit tx: Tx) {
+fn check_revisions_stay(before: State, after: State, edit tx: Tx) {
   revisions_stay = after.revisions.all_old_rows(before.revisions, _ => false)
   kept = tx.keeps_rule("a revision is never changed or removed", revisions_stay)
   proved require kept
@@ -9,7 +9,7 @@ inline fn check_revisions_stay(before: State, after: State, edit tx: Tx) {
 
 // Ids order the matches that were played at the same moment, and each list of revisions.
 // `tx.new_id` says that its ids grow, but it has no claim that a proof could use.
-inline fn check_ids_grow(before: State, after: State, edit tx: Tx) {
+fn check_ids_grow(before: State, after: State, edit tx: Tx) {
   ids_grow = after.matches.all_changes(before.matches, (id, was, _) => {
     was is not none or before.matches.all().after(id).limit(1).count() == 0
   })
@@ -48,7 +48,7 @@ fn add_gains(edit gains: Map<Text, Int>, lineup: Lineup, points: Int) {
   for loser in lineup.losers { gains.get_or_insert(loser, 0) -= points }
 }
 
-inline fn check_history_follows(before: State, after: State, difference: Difference, edit tx: Tx) {
+fn check_history_follows(before: State, after: State, difference: Difference, edit tx: Tx) {
   history_follows = after.matches.all_changes(before.matches, (id, _, now) => {
     now is some(entry) and after.agrees_at((entry.report.played_at, id))
   }) and difference.edited.all(slot => after.agrees_at(slot))
@@ -69,7 +69,7 @@ fn State.agrees_at(self, slot: Slot) -> Bool {
   }
 }
 
-inline fn check_true_revision(before: State, after: State, difference: Difference, edit tx: Tx) {
+fn check_true_revision(before: State, after: State, difference: Difference, edit tx: Tx) {
   is_revised = after.has_revision_for(difference, before)
   tx.guard_rule("an edit to the history has a true revision", is_revised)
 }

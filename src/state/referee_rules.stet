@@ -1,7 +1,7 @@
 // The store's rules on upholding and voiding. They check matches.stet, so don't merge the two.
 part of state
 
-inline fn check_upholdings(before: State, after: State, edit tx: Tx) {
+fn check_upholdings(before: State, after: State, edit tx: Tx) {
   upholdings_are_fair = after.matches.all_changes(before.matches, (_, was, now) => {
     was?.upholding == now?.upholding
       or (was is some(earlier) and may_uphold(earlier, tx) and now?.upholding?.at == tx.now)
@@ -24,7 +24,7 @@ fn may_uphold(entry: Match, tx: Tx) -> Bool {
 }
 
 // The harm that the rules on agreement and upholding are there to prevent, from a loser's side.
-inline fn check_losses(before: State, after: State, edit tx: Tx) {
+fn check_losses(before: State, after: State, edit tx: Tx) {
   losses_are_fair = after.matches.all_changes(before.matches, (_, was, now) => {
     entry = now else return true
     if was?.status() == :confirmed or entry.status() is not :confirmed { return true }
@@ -42,7 +42,7 @@ fn is_overruled(entry: Match, loser: Str, tx: Tx) -> Bool {
     and (has_objected(appeal, loser) or tx.now >= appeal.reply_by)
 }
 
-inline fn check_voids(before: State, after: State, edit tx: Tx) {
+fn check_voids(before: State, after: State, edit tx: Tx) {
   voids_are_final = after.matches.all_changes(before.matches, (_, was, now) => {
     was?.voiding == now?.voiding or (was?.voiding is none and tx.role >= referee_role)
   })

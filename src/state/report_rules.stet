@@ -1,13 +1,13 @@
 // The store's rules on players and their reports.
 part of state
 
-inline fn check_players_stay(before: State, after: State, edit tx: Tx) {
+fn check_players_stay(before: State, after: State, edit tx: Tx) {
   players_stay = after.players.all_old_rows(before.players, _ => false)
   kept = tx.keeps_rule("a player is never renamed or removed", players_stay)
   proved require kept
 }
 
-inline fn check_reports(before: State, after: State, edit tx: Tx) {
+fn check_reports(before: State, after: State, edit tx: Tx) {
   reports_stay = after.matches.all_changes(before.matches, (_, was, now) => match (was, now) {
     (none, some(new)) => new.report.reported.by == tx.user_id and new.report.lineup.has(tx.user_id)
     _ => was?.report == now?.report
@@ -18,7 +18,7 @@ inline fn check_reports(before: State, after: State, edit tx: Tx) {
 }
 
 // The ranking only looks for those in `players`, which has no referees.
-inline fn check_all_have_joined(before: State, after: State, edit tx: Tx) {
+fn check_all_have_joined(before: State, after: State, edit tx: Tx) {
   all_have_joined = after.matches.all_new_values(
     before.matches,
     entry => entry.report.lineup,
